@@ -1,0 +1,19 @@
+# Notes
+
+## Open questions
+- **What is "nearest"?** We count the parent links from both people up to the ancestor, and take the
+  smallest total. So a tie can mix kinds (first cousins, 2 + 2, and great-uncle, 1 + 3), and both are
+  shown. A direct ancestor who is closer still by a side line is shown by that side line alone.
+- **What is an unknown parent?** An empty cell. A row that has an id is one real person, even if its
+  name is blank or "Unknown", so children who all point at that row are siblings.
+- **Can one person be a father in one record and a mother in another?** We refuse it, since it's most
+  likely a pair of swapped cells.
+
+## Rules that must always hold
+1. The file gives back exactly the people, names and parents that we put in.
+2. The ancestors that I'm shown are the nearest that we share, and none that's equally near is left out.
+3. Every step in a chain is a father or a mother that somebody recorded.
+4. An unknown parent never makes us relatives, and never makes us full or half relatives either.
+5. The cousinship that I'm told is the one that the chains show.
+6. A record that makes someone their own ancestor is refused, through any mix of fathers and mothers.
+7. A file that was damaged on its way to me is refused, and never read as a different family.
