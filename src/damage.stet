@@ -1,0 +1,6 @@
+// The ways in which the bytes of a family file can be wrong.
+
+pub table Damage | message: Str {
+  truncated      | "a part of it is cut short"
+  bad_width      | "its numbers are wider than 32 bits"
+}
