@@ -3,4 +3,5 @@
 pub table Damage | message: Str {
   truncated      | "a part of it is cut short"
   bad_width      | "its numbers are wider than 32 bits"
+  unbalanced     | "the parentheses of a forest don't match"
 }

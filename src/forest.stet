@@ -1,0 +1,212 @@
+// A forest in two bits for each node, as balanced parentheses.
+//
+// A node is a "(", then its children, then a ")", and its number is how many "(" come before its
+// own. A "(" is a 1 bit. The bits are saved lowest first, and padded with 1s to a 64-bit word.
+//
+// The depth at a position is the number of parentheses that are open just before it. A node's
+// parent opens at the last position before the node where the depth is less:
+//
+//   parentheses  ( ( ) ( ( ) ) ) ( )
+//   node         0 1   2 3       4
+//   depth        0 1 2 1 2 3 2 1 0 1
+import arrays
+import cursor { Cursor }
+import ./damage { Damage }
+
+const block_words = 8
+const block_bits = block_words * 64
+
+pub type Forest {
+  pub readonly size: u32,
+  words: List<u64>,
+
+  // These two indexes aren't saved. The first counts the "(" before each block. The second is a
+  // binary tree of the least depth in each run of blocks, with the children of i at 2i and 2i + 1.
+  opens_before: List<Int>,
+  least_depths: List<Int>,
+}
+
+// Returns the forest, and the node that each index of `parents` became. Siblings keep their order.
+// The links mustn't have a loop.
+pub fn Forest.of(parents: [u32?]) -> (Forest, List<u32>) {
+  size = u32(parents.size)
+
+  // The roots are listed as the children of an extra node, at the end.
+  var first_child = List<u32?>.filled(parents.size + 1, none)
+  var next_sibling = List<u32?>.filled(size, none)
+  for child, parent in reverse parents {
+    next_sibling[child] = replace(edit first_child[parent else size], u32(child))
+  }
+
+  // Every bit starts as a "(", so the walk only has to write each ")".
+  var words = List.filled(word_count(size), u64.max_value()), nodes = List.filled(size, u32(0))
+  var open = List<u32>(), next = first_child[size], opened = u32(0)
+  for position in 0..2 * parents.size {
+    if next is some(entered) {
+      nodes[entered] = opened
+      opened += 1
+      open.push(entered)
+      next = first_child[entered]
+    } else {
+      left = open.pop() else panic("the links have a loop")
+      words[position / 64] ^= u64(1) << (position % 64)
+      next = next_sibling[left]
+    }
+  }
+
+  (indexed(size, words) else panic("a walk closes what it opens"), nodes)
+}
+
+// Returns none if the parentheses don't match.
+fn indexed(size: u32, take words: List<u64>) -> Forest? {
+  var leaves = 1
+  while leaves * block_words < words.size { leaves *= 2 }
+
+  var opens_before = List<Int>(), least_depths = List.filled(2 * leaves, Int.max_value()), depth = 0
+  for index, word in words {
+    if index % block_words == 0 { opens_before.push((index * 64 + depth) / 2) }
+    edit least = least_depths[leaves + index / block_words]
+    for byte in word.le_bytes() {
+      least = min(least, depth + dips[byte])
+      depth += rise(byte)
+    }
+  }
+
+  for run in reverse 1..leaves {
+    least_depths[run] = min(least_depths[2 * run], least_depths[2 * run + 1])
+  }
+
+  end = 2 * Int(size)
+  for position in end..words.size * 64 {
+    if not is_open(words, position) { return none }
+  }
+
+  if least_depths[1] < 0 or depth != words.size * 64 - end { return none }
+  Forest { size, words, opens_before, least_depths }
+}
+
+pub fn Forest.parent(self, node: u32) -> u32? {
+  require node < @size
+
+  position = @position_of(node)
+  depth = 2 * Int(node) - position
+  if depth == 0 { return none }
+
+  opening = @last_below(depth, position)
+  u32((opening + depth - 1) / 2)
+}
+
+pub fn Forest.has_children(self, node: u32) -> Bool {
+  require node < @size
+
+  is_open(@words, @position_of(node) + 1)
+}
+
+// Returns where the node's "(" is.
+fn Forest.position_of(self, node: u32) -> Int {
+  block = @opens_before.partition_point(opens => opens <= node) - 1
+  var index = block * block_words, to_skip = node - @opens_before[block]
+  while @words[index].count_ones() <= to_skip {
+    to_skip -= @words[index].count_ones()
+    index += 1
+  }
+
+  index * 64 + select(@words[index], to_skip)
+}
+
+// Returns the last position before `end` that's less deep than `end`, whose depth is `depth`.
+fn Forest.last_below(self, depth: Int, end: Int) -> Int {
+  block = end / block_bits
+  if @scan_back(block, end, depth, depth) is some(position) { return position }
+
+  // Climb until the run to the left goes low enough, and then find its last block that does.
+  leaves = @least_depths.size / 2
+  var run = leaves + block
+  while run % 2 == 0 or @least_depths[run - 1] >= depth { run /= 2 }
+  run -= 1
+  while run < leaves { run = 2 * run + Int(@least_depths[2 * run + 1] < depth) }
+
+  found = run - leaves
+  found_end = (found + 1) * block_bits
+  end_depth = 2 * @opens_before[found + 1] - found_end
+  @scan_back(found, found_end, end_depth, depth) else panic("the block goes low enough")
+}
+
+// Returns the block's last position before `end` whose depth is less than `limit`.
+fn Forest.scan_back(self, block: Size, end: Size, end_depth: Int, limit: Int) -> Int? {
+  var position = end, depth = end_depth
+  while position > block * block_bits {
+    if position % 8 == 0 {
+      byte = u8.wrap(@words[(position - 8) / 64] >> ((position - 8) % 64))
+      if depth - rise(byte) + dips[byte] >= limit {
+        position -= 8
+        depth -= rise(byte)
+        continue
+      }
+    }
+
+    position -= 1
+    depth += if is_open(@words, position) { -1 } else { 1 }
+    if depth < limit { return position }
+  }
+
+  none
+}
+
+pub fn Forest.parentheses(self) -> Text {
+  var text = ""
+  for position in 0..2 * Int(@size) {
+    text.push(if is_open(@words, position) { '(' } else { ')' })
+  }
+
+  text
+}
+
+pub fn Forest.write(self, edit output: List<u8>) { output.put_le64s(@words, word => word) }
+
+pub fn Forest.read(edit input: Cursor, size: u32) -> Forest fails Damage {
+  bytes = input.bytes(8 * word_count(size)) catch _ { fail :truncated }
+  indexed(size, bytes.load_le64s(word => word)) else fail :unbalanced
+}
+
+fn word_count(size: u32) -> Size { Int(size).ceil_div(32) }
+
+fn is_open(words: [u64], position: Size) -> Bool {
+  (words[position / 64] >> (position % 64)) & 1 == 1
+}
+
+// How much deeper it is after a byte's eight parentheses than before them.
+fn rise(byte: u8) -> Int { 2 * byte.count_ones() - 8 }
+
+// The least depth at any of a byte's eight positions, compared with the first.
+fn dip(byte: u8) -> i8 {
+  var depth = 0, least = 0
+  for bit in 0..7 {
+    depth += if (byte >> bit) & 1 == 1 { 1 } else { -1 }
+    least = min(least, depth)
+  }
+
+  i8(least)
+}
+
+const dips: [i8; 256] = arrays.filled_by(byte => dip(u8(byte)))
+
+// Returns the position of the 1 that has `rank` other 1s below it.
+fn select(word: u64, rank: Int) -> Int {
+  require 0 <= rank < word.count_ones()
+  claim 0 <= result < 64 and (word >> result) & 1 == 1
+  claim ones_below(word, result) == rank
+
+  var position = 0, end = 64
+  while end - position > 1 {
+    invariant 0 <= position < end <= 64 and ones_below(word, position) <= rank
+    invariant end == 64 or ones_below(word, end) > rank
+
+    middle = (position + end) / 2
+    if ones_below(word, middle) <= rank { position = middle } else { end = middle }
+  }
+
+  position
+}
+
+fn ones_below(word: u64, position: Int) -> Int { (word & ((u64(1) << position) - 1)).count_ones() }
