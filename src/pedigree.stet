@@ -1,0 +1,136 @@
+// Who is whose parent, as a plain list, and the checks that such a list has to pass.
+
+// People are numbered from 0.
+pub type Person = u32
+
+pub type Side = father | mother
+
+// An unknown parent is none. No Person stands for one, so two people can't have one in common.
+pub data Parents { father: Person? = none, mother: Person? = none }
+
+pub fn Parents.on(self, side: Side) -> Person? {
+  match side {
+    :father => @father
+    :mother => @mother
+  }
+}
+
+pub fn Parents.has(self, person: Person) -> Bool { @father == person or @mother == person }
+
+pub type Flaw =
+  | own_ancestor(List<Person>)  // A chain of parents that ends with the person it starts with.
+  | father_and_mother(Person)
+
+// `parents` is indexed by Person. `generations` is the evidence that it has no loop.
+pub type Pedigree { pub readonly parents: List<Parents>, generations: List<u32> }
+  claim @generations.size == @parents.size
+  claim every child, links in @parents { is_after(links, @generations[child], @generations) }
+
+// Every parent has to be in the list.
+pub fn Pedigree.of(take parents: List<Parents>) -> Pedigree fails Flaw {
+  claim if succeeds { result.parents == old parents }
+
+  generations = number_generations(parents)
+  if father_and_mother(parents) is some(person) { fail :father_and_mother(person) }
+  Pedigree { parents, generations }
+}
+
+fn father_and_mother(parents: [Parents]) -> Person? {
+  var is_father = List.filled(parents.size, false)
+  for links in parents {
+    if links.father is some(father) { is_father[father] = true }
+  }
+
+  parents.first_where(links => links.mother is some(mother) and is_father[mother])?.mother
+}
+
+// Puts each person one generation after the later of their parents, counting from 1. It keeps its
+// own stack, since a chain of parents can be as long as the family is large.
+fn number_generations(parents: [Parents]) -> List<u32> fails Flaw {
+  claim if succeeds { result.size == parents.size }
+  claim if succeeds {
+    every child, links in parents { is_after(links, result[child], result) }
+  }
+
+  var generations = List.filled(parents.size, u32(0))  // 0 is for someone who has no number yet.
+  var was_entered = List.filled(parents.size, false)
+  for start in 0..parents.size {
+    invariant is_sound_so_far(parents, generations)
+    invariant every person in 0..start { generations[person] > 0 }
+
+    if generations[start] > 0 { continue }
+    var path: List<Person> = [u32(start)]
+    was_entered[start] = true
+    while path.last() is some(child) {
+      invariant is_sound_so_far(parents, generations)
+      invariant every person in 0..start { generations[person] > 0 }
+      invariant generations[start] > 0 or (path.size > 0 and path[0] == start)
+      invariant every person in path {
+        person < parents.size and generations[person] == 0 and was_entered[person]
+      }
+
+      invariant every i in 0..path.size {
+        every j in 0..i { path[i] != path[j] }
+      }
+
+      links = parents[child]
+      pending = unnumbered(links.father, generations) else unnumbered(links.mother, generations)
+      if pending is some(parent) {
+        if was_entered[parent] { fail :own_ancestor(loop_through(parent, path)) }
+        was_entered[parent] = true
+        path.push(parent)
+      } else {
+        latest = max(number(links.father, generations), number(links.mother, generations))
+        generations[child] = latest + 1
+        path.pop()
+      }
+    }
+  }
+
+  generations
+}
+
+fn loop_through(person: Person, path: [Person]) -> List<Person> {
+  start = path.find(person) else panic("whoever was entered and has no number is on the path")
+  path[start..] + [person]
+}
+
+fn unnumbered(parent: Person?, generations: [u32]) -> Person? {
+  if generations[try parent] == 0 { parent } else { none }
+}
+
+fn number(parent: Person?, generations: [u32]) -> u32 {
+  if parent is some(known) { generations[known] } else { 0 }
+}
+
+// Whether a generation is later than that of each known parent.
+spec fn is_after(links: Parents, generation: Int, generations: [u32]) -> Bool {
+  (if links.father is some(father) {
+    father < generations.size and 0 < generations[father] < generation
+  })
+    and (if links.mother is some(mother) {
+      mother < generations.size and 0 < generations[mother] < generation
+    })
+}
+
+spec fn is_sound_so_far(parents: [Parents], generations: [u32]) -> Bool {
+  generations.size == parents.size and every child, links in parents {
+    generations[child] == 0 or is_after(links, generations[child], generations)
+  }
+}
+
+// No chain of fathers and mothers comes back to the person it starts with.
+pub proof fn nobody_is_their_own_ancestor(pedigree: Pedigree, chain: [Person]) {
+  require chain.size >= 2, every person in chain { person < pedigree.parents.size }
+  require every step in 1..chain.size {
+    pedigree.parents[chain[step - 1]].father == chain[step]
+      or pedigree.parents[chain[step - 1]].mother == chain[step]
+  }
+
+  claim pedigree.generations[chain[chain.size - 1]] < pedigree.generations[chain[0]]
+  claim chain[chain.size - 1] != chain[0]
+
+  if chain.size > 2 {
+    nobody_is_their_own_ancestor(pedigree, chain[..chain.size - 1])
+  }
+}
