@@ -1,0 +1,116 @@
+// Everyone's id and name, in a few bytes each.
+//
+// A family repeats its names, so a name is cut into its first word, its middle and its last word,
+// and each piece is stored as its place in a dictionary. An id such as I0042 is cut into a stem,
+// I00, which is stored the same way, and a number.
+//
+// Saved as the stems, the numbers and the three pieces of the names, in that order.
+import cursor { Cursor }
+import leb128
+import ./damage { Damage }
+import ./packed { Packed }
+import ./pedigree { Person }
+
+pub data Label { id: Text, name: Text }
+
+pub type Labels { stems: Column, numbers: Packed, firsts: Column, middles: Column, lasts: Column }
+
+pub fn Labels.of(labels: [Label]) -> Labels {
+  Labels {
+    stems: Column.of(labels.map(label => cut_id(label.id).0)),
+    numbers: Packed.of(labels.map(label => cut_id(label.id).1)),
+    firsts: Column.of(labels.map(label => cut_name(label.name).first)),
+    middles: Column.of(labels.map(label => cut_name(label.name).middle)),
+    lasts: Column.of(labels.map(label => cut_name(label.name).last)),
+  }
+}
+
+pub fn Labels.id(self, person: Person) -> Text {
+  number = @numbers.get(person)
+  if number == 0 { @stems.get(person) } else { "{@stems.get(person)}{number}" }
+}
+
+pub fn Labels.name(self, person: Person) -> Text {
+  "{@firsts.get(person)}{@middles.get(person)}{@lasts.get(person)}"
+}
+
+pub fn Labels.write(self, edit output: List<u8>) {
+  @stems.write(edit output)
+  @numbers.write(edit output)
+  @firsts.write(edit output)
+  @middles.write(edit output)
+  @lasts.write(edit output)
+}
+
+pub fn Labels.read(edit input: Cursor, size: u32) -> Labels fails Damage {
+  stems = Column.read(edit input, size)
+  numbers = Packed.read(edit input, size)
+  firsts = Column.read(edit input, size)
+  middles = Column.read(edit input, size)
+  Labels { stems, numbers, firsts, middles, lasts: Column.read(edit input, size) }
+}
+
+// Any nine digits fit in a u32. An id's earlier digits stay in its stem.
+const max_digits = 9
+
+// Returns the stem and the number, which has no leading zeros. It's 0 if the id is all stem.
+fn cut_id(id: Str) -> (Str, u32) {
+  var stem_size = id.size, number = 0, unit = 1
+  for at in reverse max(id.size - max_digits, 0)..id.size {
+    digit = id[at].to_digit(10) else break
+    if digit > 0 { stem_size = at }
+    number += digit * unit
+    unit *= 10
+  }
+
+  (id[..stem_size], u32(number))
+}
+
+// The middle has all of the spaces, so the three pieces add up to exactly the name.
+type Pieces { first: Str, middle: Str, last: Str }
+
+fn cut_name(name: Str) -> Pieces {
+  (first, _) = name.cut(' ')
+  last = name.cut_last(' ').1 else ""
+  Pieces { first, middle: name[first.size..name.size - last.size], last }
+}
+
+// A text for each person, where many are the same.
+//
+// Saved as the number of entries, each entry after its length, and then the codes. The number and
+// the lengths are in LEB128.
+type Column { entries: List<Text>, codes: Packed }
+
+fn Column.of(texts: [Str]) -> Column {
+  var dictionary = Map<Text, u32>(), codes = List<u32>()
+  for text in texts {
+    unused = u32(dictionary.size)
+    codes.push(dictionary.get_or_insert(text, unused))
+  }
+
+  Column { entries: dictionary.keys(), codes: Packed.of(codes) }
+}
+
+fn Column.get(self, person: Person) -> Str { @entries[@codes.get(person)] }
+
+fn Column.write(self, edit output: List<u8>) {
+  leb128.put(edit output, u64(@entries.size))
+  for entry in @entries { cursor.put_length_prefixed(edit output, entry) }
+  @codes.write(edit output)
+}
+
+fn Column.read(edit input: Cursor, size: u32) -> Column fails Damage {
+  var entries = List<Text>()
+  count = input.varint_size() catch _ { fail :truncated }
+  for _ in 0..count {
+    entry = input.length_prefixed() catch _ { fail :truncated }
+    entries.push(entry.utf8() else fail :bad_label)
+  }
+
+  codes = Packed.read(edit input, size)
+  for person in u32(0)..size {
+    if codes.get(person) >= entries.size { fail :bad_label }
+  }
+
+  Column { entries, codes }
+}
