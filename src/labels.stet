@@ -7,11 +7,19 @@
 // Saved as the stems, the numbers and the three pieces of the names, in that order.
 import cursor { Cursor }
 import leb128
+import printf
 import ./damage { Damage }
 import ./packed { Packed }
 import ./pedigree { Person }
 
 pub data Label { id: Text, name: Text }
+
+// The file comes from someone else, so a name mustn't be able to add a line or drive the terminal.
+Label is Shown {
+  fn text(self) -> Text {
+    printf.replace_control_chars(if @name.is_empty() { "[{@id}]" } else { "{@name} [{@id}]" })
+  }
+}
 
 pub type Labels { stems: Column, numbers: Packed, firsts: Column, middles: Column, lasts: Column }
 

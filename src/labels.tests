@@ -51,3 +51,9 @@ test "a column with a bad code, bad UTF-8 or too few entries is refused" {
   expect only_text([1, 1, 0xff, 0]) fails :bad_label
   expect only_text([0xff, 0xff, 0xff, 0xff, 0x7f, 0]) fails :truncated
 }
+
+test "a label is shown on one line, with its id" {
+  expect Label { id: "7", name: "Maya" }.text() == "Maya [7]"
+  expect Label { id: "7", name: "" }.text() == "[7]"
+  expect Label { id: "7\n", name: "\u{1b}c" }.text() == "\u{fffd}c [7\u{fffd}]"
+}

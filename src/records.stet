@@ -1,0 +1,103 @@
+// Reads the table that a family keeps by hand: CSV with the columns id, name, father and mother.
+import csv
+import printf
+import unicode
+import ./labels { Label }
+import ./pedigree { Parents, Pedigree, Person, Side }
+
+pub const columns: List<Text> = ["id", "name", "father", "mother"]
+
+// `labels` is indexed by the pedigree's people.
+pub data Records { labels: List<Label>, pedigree: Pedigree }
+  where labels.size == pedigree.parents.size
+
+pub type Problem =
+  | missing_column(Text)
+  | missing_id(line: Size)
+  | repeated_id(line: Size, first: Label)
+  | no_such_parent(line: Size, side: Side, id: Text)
+  | own_ancestor(List<Label>)
+  | father_and_mother(Label)
+
+Problem is Shown {
+  fn text(self) -> Text {
+    match self {
+      :missing_column(name) => "the first row has no column called {name}"
+      :missing_id(line) => "line {line}: the id is empty"
+      :repeated_id(line, first) => "line {line}: {first} already has this id"
+      :no_such_parent(line, side, id) => {
+        shown = printf.replace_control_chars(id)
+        "line {line}: no row has the id \"{shown}\". Leave the cell empty for an unknown {side.name}"
+      }
+      :own_ancestor(chain) => {
+        steps = chain.map(label => label.text()).join(", child of ")
+        "{chain[0]} would be their own ancestor: {steps}"
+      }
+      :father_and_mother(label) => "{label} is recorded as both a father and a mother"
+    }
+  }
+}
+
+// Like `Pedigree.of`, but its failure names the people.
+pub fn checked(take parents: List<Parents>, label: fn(Person) -> Label) -> Pedigree fails Problem {
+  Pedigree.of(parents) catch flaw {
+    match flaw {
+      :own_ancestor(chain) => fail :own_ancestor(chain.map(person => label(person)))
+      :father_and_mother(person) => fail :father_and_mother(label(person))
+    }
+  }
+}
+
+// A parent's row may come after their child's, so this reads the text twice.
+pub fn Records.parse(text: Str) -> Records {
+  var labels = List<Label>(), people = Map<Text, Person>()
+  each_row(text, row => {
+    if row.id.is_empty() { fail Problem.missing_id(row.line) }
+    person = people.get_or_insert(row.id, u32(labels.size))
+    if person < labels.size { fail Problem.repeated_id(row.line, labels[person]) }
+    labels.push(Label { id: row.id, name: row.name })
+  })
+
+  var parents = List<Parents>()
+  each_row(text, row => {
+    father = find_parent(people, row.father, :father, row.line)
+    parents.push(Parents { father, mother: find_parent(people, row.mother, :mother, row.line) })
+  })
+
+  Records { pedigree: checked(parents, person => labels[person]), labels }
+}
+
+fn find_parent(people: Map<Text, Person>, id: Str, side: Side, line: Size) -> Person? {
+  if id.is_empty() { return none }
+  parent = people.get(id) else fail Problem.no_such_parent(line, side, id)
+  parent
+}
+
+// Returns the headings of the columns that `parse` doesn't keep.
+pub fn other_columns(text: Str) -> List<Text> {
+  open(text).names.filter(name => not name.is_empty() and not columns.has(name))
+}
+
+type Row { line: Size, id: Str, name: Str, father: Str, mother: Str }
+
+fn each_row(text: Str, visit: fn(Row) fails Problem) {
+  var reader = open(text)
+  places = columns.map(name => reader.names.find(name) else fail Problem.missing_column(name))
+  while reader.next() {
+    cells = reader.row
+    if cells.all(cell => cell.is_blank()) { continue }  // Spreadsheets write such rows.
+    visit(Row {
+      line: reader.line,
+      id: unicode.trim(cells[places[0]]),
+      name: unicode.trim(cells[places[1]]),
+      father: unicode.trim(cells[places[2]]),
+      mother: unicode.trim(cells[places[3]]),
+    })
+  }
+}
+
+fn open(text: Str) -> csv.Reader {
+  var reader = csv.named_reader(text, csv.guess_separator(text))
+  reader.rename_columns(name => name.trim().lower_ascii())
+  reader
+}

@@ -1,0 +1,32 @@
+fn refusal(rows: Str) -> Text {
+  _ = Records.parse("id,name,father,mother\n{rows}") catch e { return "{e}" }
+  "accepted"
+}
+
+test "rows and columns can come in any order, as a spreadsheet writes them" {
+  text = "\u{feff}Name;Born;Mother;ID; Father\r\n\"Maya; Jr\";1990; n ;m;\u{a0}\r\n;;;;\r\nنادية;;;n;\r\n"
+  records = Records.parse(text)
+  expect records.labels == [Label { id: "m", name: "Maya; Jr" }, Label { id: "n", name: "نادية" }]
+  expect records.pedigree.parents == [Parents { mother: 1 }, Parents {}]
+  expect other_columns(text) == ["born"]
+}
+
+test refusal {
+  ""                   => "accepted"
+  ",Maya,,"            => "line 2: the id is empty"
+  "a,Maya,,\na,Rima,," => "line 3: Maya [a] already has this id"
+  "a,,b,b\nb,,,"       => "[b] is recorded as both a father and a mother"
+  "a,,a,"              => "[a] would be their own ancestor: [a], child of [a]"
+  "a,,b,\nb,,,a"       => "[a] would be their own ancestor: [a], child of [b], child of [a]"
+}
+
+test "a word for an unknown parent doesn't become a person" {
+  expect refusal("a,,?,\nb,,?,")
+    == `line 2: no row has the id "?". Leave the cell empty for an unknown father`
+}
+
+test "a missing column or cell isn't taken for an unknown parent" {
+  expect Records.parse("id,name,father\n") fails Problem.missing_column("mother")
+  expect Records.parse("") fails Problem.missing_column("id")
+  expect refusal("a,Maya,") == "a row has a different number of cells than the header, on line 2"
+}
