@@ -42,6 +42,8 @@ pub fn Labels.name(self, person: Person) -> Text {
   "{@firsts.get(person)}{@middles.get(person)}{@lasts.get(person)}"
 }
 
+pub fn Labels.get(self, person: Person) -> Label { Label { id: @id(person), name: @name(person) } }
+
 pub fn Labels.write(self, edit output: List<u8>) {
   @stems.write(edit output)
   @numbers.write(edit output)

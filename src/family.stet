@@ -1,0 +1,72 @@
+// The file that's passed between phones. Its numbers are little-endian.
+//
+//   3 bytes   "KIN"
+//   1 byte    the format's version
+//   4 bytes   the number of people
+//   links     the fathers' parentheses, the mothers' parentheses and the permutation (links.stet)
+//   labels    the ids and names (labels.stet)
+//   4 bytes   the CRC-32 of all that comes before
+import crc
+import csv
+import cursor
+import ./damage { Damage }
+import ./labels { Label, Labels }
+import ./links { Links }
+import ./records { Records }
+
+const magic = "KIN"
+const version = 1
+
+pub type Family { pub readonly links: Links, pub readonly labels: Labels }
+
+pub fn Family.of(source: Records) -> Family {
+  (links, people) = Links.of(source.pedigree)
+  var rows = List.filled(people.size, u32(0))
+  for row, person in people { rows[person] = u32(row) }
+  Family { links, labels: Labels.of(rows.map(row => source.labels[row])) }
+}
+
+pub fn Family.encode(self) -> List<u8> {
+  var output = copy magic.bytes
+  output.push(version)
+  output.put_le32(@links.size())
+  @links.write(edit output)
+  @labels.write(edit output)
+  output.put_le32(crc.crc32(0, output))
+  output
+}
+
+// This checks each part by itself. A loop that runs through both forests is left for whatever
+// follows the links to find, by `records.checked`.
+pub fn Family.decode(bytes: [u8]) -> Family fails Damage {
+  if not bytes.starts_with(magic) { fail :other_format }
+  if bytes.size < magic.size + 5 { fail :truncated }
+  if bytes[magic.size] != version { fail :other_version }
+  end = bytes.size - 4
+  if bytes.load_le32(end) != crc.crc32(0, bytes[..end]) { fail :bad_checksum }
+
+  var input = cursor.new(bytes[magic.size + 1..end])
+  size = input.le32() catch _ { fail :truncated }
+  links = Links.read(edit input, size)
+  labels = Labels.read(edit input, size)
+  if not input.is_at_end() { fail :other_format }
+  Family { links, labels }
+}
+
+// Returns the table that `Records.parse` reads.
+pub fn Family.to_csv(self) -> Text {
+  everyone = List.filled_by(@links.size(), person => @links.parents(u32(person)))
+  pedigree = records.checked(everyone, person => @labels.get(person))
+
+  var table = csv.Writer.for_programs(',', line_ending: :lf)
+  table.write_row(records.columns)
+  for person, parents in pedigree.parents {
+    table.write_cell(@labels.id(u32(person)))
+    table.write_cell(@labels.name(u32(person)))
+    table.write_cell(parents.father.map(father => @labels.id(father)) else "")
+    table.write_cell(parents.mother.map(mother => @labels.id(mother)) else "")
+    table.end_row()
+  }
+
+  table.take_text()
+}
