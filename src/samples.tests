@@ -1,6 +1,7 @@
 // Families for the other tests.
 import random
-import ./pedigree { Parents, Person }
+import ./links { Links }
+import ./pedigree { Parents, Pedigree, Person }
 
 // Returns a family in no particular order, with some unknown parents and many marriages between
 // relatives, even of different generations.
@@ -19,4 +20,29 @@ pub fn tangled(seed: u32, size: Size) -> List<Parents> {
   }
 
   parents
+}
+
+// The plain model of a search: every chain of parents that starts with this person.
+pub fn all_chains(parents: [Parents], person: Person) -> List<List<Person>> {
+  var chains: List<List<Person>> = [[person]]
+  for known in [parents[person].father, parents[person].mother] {
+    parent = known else continue
+    for rest in all_chains(parents, parent) { chains.push([person] + rest) }
+  }
+
+  chains
+}
+
+// Returns a family's links, and its plain parents under the numbers that the links gave them.
+pub fn linked(plain: [Parents]) -> (Links, List<Parents>) {
+  (links, people) = Links.of(Pedigree.of(plain))
+  var renumbered = List.filled(plain.size, Parents {})
+  for child, parents in plain {
+    renumbered[people[child]] = Parents {
+      father: parents.father.map(father => people[father]),
+      mother: parents.mother.map(mother => people[mother]),
+    }
+  }
+
+  (links, renumbered)
 }
