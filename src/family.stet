@@ -12,6 +12,7 @@ import cursor
 import ./damage { Damage }
 import ./labels { Label, Labels }
 import ./links { Links }
+import ./pedigree { Person }
 import ./records { Records }
 
 const magic = "KIN"
@@ -69,4 +70,14 @@ pub fn Family.to_csv(self) -> Text {
   }
 
   table.take_text()
+}
+
+// Names a person along with their parents, which tells namesakes apart.
+pub fn Family.introduce(self, person: Person) -> Text {
+  parents = @links.parents(person).known()
+  if parents.is_empty() { @name([person]) } else { "{@name([person])}, child of {@name(parents)}" }
+}
+
+pub fn Family.name(self, people: [Person]) -> Text {
+  people.map(person => @labels.get(person).text()).join(" and ")
 }

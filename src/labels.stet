@@ -8,6 +8,7 @@
 import cursor { Cursor }
 import leb128
 import printf
+import text_search
 import ./damage { Damage }
 import ./packed { Packed }
 import ./pedigree { Person }
@@ -43,6 +44,51 @@ pub fn Labels.name(self, person: Person) -> Text {
 }
 
 pub fn Labels.get(self, person: Person) -> Label { Label { id: @id(person), name: @name(person) } }
+
+pub fn Labels.with_id(self, id: Str) -> List<Person> {
+  (stem, number) = cut_id(id)
+  @everyone_who(person => @numbers.get(person) == number and @stems.get(person) == stem)
+}
+
+// Returns the people who have this whole name, apart from case, accents and spacing.
+pub fn Labels.with_name(self, name: Str) -> List<Person> {
+  wanted = search_words(name)
+  @with_words(name).filter(person => search_words(@name(person)) == wanted)
+}
+
+// Returns the people whose names contain each word of the query, apart from case and accents.
+pub fn Labels.with_words(self, query: Str) -> List<Person> {
+  var people = List<Person>()
+  for index, word in search_words(query) {
+    // Only the dictionaries are searched as text. A person then costs three lookups.
+    firsts = @firsts.entries_with(word)
+    middles = @middles.entries_with(word)
+    lasts = @lasts.entries_with(word)
+    if index == 0 { people = @everyone_who(_ => true) }
+    people.retain(person => {
+      firsts[@firsts.codes.get(person)]
+        or middles[@middles.codes.get(person)]
+        or lasts[@lasts.codes.get(person)]
+    })
+  }
+
+  people
+}
+
+fn Labels.everyone_who(self, matches: fn(Person) -> Bool) -> List<Person> {
+  var people = List<Person>()
+  for person in u32(0)..@numbers.size {
+    if matches(person) { people.push(person) }
+  }
+
+  people
+}
+
+fn search_words(text: Str) -> List<Text> {
+  var words = List<Text>()
+  for word in text_search.fold(text).words() { words.push(word) }
+  words
+}
 
 pub fn Labels.write(self, edit output: List<u8>) {
   @stems.write(edit output)
@@ -102,6 +148,10 @@ fn Column.of(texts: [Str]) -> Column {
 }
 
 fn Column.get(self, person: Person) -> Str { @entries[@codes.get(person)] }
+
+fn Column.entries_with(self, folded_word: Str) -> List<Bool> {
+  @entries.map(entry => text_search.fold(entry).contains(folded_word))
+}
 
 fn Column.write(self, edit output: List<u8>) {
   leb128.put(edit output, u64(@entries.size))

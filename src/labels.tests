@@ -57,3 +57,17 @@ test "a label is shown on one line, with its id" {
   expect Label { id: "7", name: "" }.text() == "[7]"
   expect Label { id: "7\n", name: "\u{1b}c" }.text() == "\u{fffd}c [7\u{fffd}]"
 }
+
+test "an id has to match exactly, and a name apart from case, accents and spacing" {
+  labels = Labels.of([
+    Label { id: "7", name: "João Abi Nader" },
+    Label { id: "07", name: "Joao Nader" },
+    Label { id: "x", name: "" },
+  ])
+
+  expect labels.with_id("7") == [0] and labels.with_id("07") == [1] and labels.with_id("x") == [2]
+  expect labels.with_id("x0").is_empty() and labels.with_id("X").is_empty()
+  expect labels.with_name(" joão  NADER") == [1]
+  expect labels.with_name("Nader Joao").is_empty() and labels.with_name("").is_empty()
+  expect labels.with_words("nad joao") == [0, 1] and labels.with_words("abi") == [0]
+}

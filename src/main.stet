@@ -8,8 +8,11 @@ import ./records { Records }
 
 // Keeps a family tree in a small file, and explains how any two members are related.
 type Command =
-  | pack(table: cli.FileOrDash, Pack)  // pack a CSV table of id, name, father and mother
-  | unpack(family: cli.File)           // print a packed family as CSV
+  | pack(table: cli.FileOrDash, Pack)     // pack a CSV table of id, name, father and mother
+  | unpack(family: cli.File)              // print a packed family as CSV
+  | find(family: cli.File, words: Words)  // list the people whose names contain these words
+
+type Words = List<Text> where it.size > 0
 
 data Pack {
   out: cli.File,  // where to save the family
@@ -42,10 +45,17 @@ fn pack(table: Path?, out: Path) {
 
 fn load(file: cli.File) -> Family { Family.decode(io.read(file.path())) }
 
+fn find(family: Family, query: Str) {
+  people = family.labels.with_words(query)
+  if people.is_empty() { fail error.other("no name has those words") }
+  for person in people { Console.print(family.introduce(person)) }
+}
+
 fn run(command: Command) {
   match command {
     :pack(table, options) => pack(table.path(), options.out.path())
     :unpack(file) => io.with_stdout(add => add(load(file).to_csv()))
+    :find(file, words) => find(load(file), words.join(" "))
   }
 }
 

@@ -78,3 +78,14 @@ test "a reader that goes away ends the tool with 141" with scenarios {
     expect process.wait_for_exit(1m) == 141
   })
 }
+
+test "find tells namesakes apart" with scenarios {
+  with_tool(() => {
+    expect run_command("find k.kin khoury YOUS").stdout.lines() == [
+      "Youssef Khoury [1]",
+      "Youssef Khoury [20], child of Elias Khoury [12] and Grace Walker [18]",
+    ]
+    expect run_command("find k.kin نور").stdout == "نور خوري [22], child of Samir Khoury [17]\n"
+    expect run_command("find k.kin maya haddad") == refusal("no name has those words")
+  })
+}

@@ -15,6 +15,9 @@ pub fn Parents.on(self, side: Side) -> Person? {
   }
 }
 
+// The father comes first.
+pub fn Parents.known(self) -> List<Person> { Side.all.filter_map(side => @on(side)) }
+
 pub fn Parents.has(self, person: Person) -> Bool { @father == person or @mother == person }
 
 pub type Flaw =

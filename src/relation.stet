@@ -1,7 +1,7 @@
 // Where two people's ancestries meet.
 import ./ancestry { Ancestry }
 import ./kinship { Blood, Kinship }
-import ./pedigree { Parents, Person, Side }
+import ./pedigree { Parents, Person }
 
 // One way in which two people are related.
 pub data Line {
@@ -74,5 +74,5 @@ pub fn lines(first: Ancestry, second: Ancestry) -> List<Line> {
 }
 
 fn shared_parents(one: Parents, other: Parents) -> List<Person> {
-  Side.all.filter_map(side => one.on(side)).filter(parent => other.has(parent))
+  one.known().filter(parent => other.has(parent))
 }
