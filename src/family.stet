@@ -9,6 +9,7 @@
 import crc
 import csv
 import cursor
+import printf
 import ./damage { Damage }
 import ./labels { Label, Labels }
 import ./links { Links }
@@ -80,4 +81,31 @@ pub fn Family.introduce(self, person: Person) -> Text {
 
 pub fn Family.name(self, people: [Person]) -> Text {
   people.map(person => @labels.get(person).text()).join(" and ")
+}
+
+const max_namesakes_shown = 10
+
+// `shown` introduces the first few of the people who have the name.
+pub type Unidentified { query: Text, matches: Size, shown: List<Text> }
+
+Unidentified is Shown {
+  fn text(self) -> Text {
+    query = printf.replace_control_chars(@query)
+    if @matches == 0 { return "nobody has the id or the name \"{query}\"" }
+
+    var text = "{@matches} people are called \"{query}\", so give one of their ids:"
+    for person in @shown { text.add("\n  {person}") }
+    if @matches > @shown.size { text.add("\nThe find command lists them all.") }
+    text
+  }
+}
+
+// Returns the person who has this id, or else the only one who has this name.
+pub fn Family.identify(self, query: Str) -> Person {
+  var people = @labels.with_id(query)
+  if people.is_empty() { people = @labels.with_name(query) }
+  if people is [person] { return person }
+
+  shown = people.first_items(max_namesakes_shown).map(person => @introduce(person))
+  fail Unidentified { query, matches: people.size, shown }
 }

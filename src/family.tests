@@ -1,3 +1,5 @@
+import ./explain
+
 const small = "id,name,father,mother\nI01,Elias Abi Nader,,\nI02,\"Maya, Jr\",I01,n\nn,نادية,,\n"
 
 fn small_file() -> List<u8> { Family.of(Records.parse(small)).encode() }
@@ -48,8 +50,22 @@ test "no byte causes a panic, even behind a good checksum" {
     for byte in 0..256 {
       var bytes = copy good
       bytes[at] = u8(byte)
-      table = Family.decode(resealed(bytes)).to_csv() catch _ { continue }
+      family = Family.decode(resealed(bytes)) catch _ { continue }
+      for person in u32(0)..family.links.size() {
+        _ = explain.relation_between(family, person, 1) catch _ { continue }
+      }
+
+      table = family.to_csv() catch _ { continue }
       expect table.starts_with("id,name,father,mother\n")
     }
   }
+}
+
+test "a forged file whose two forests make a loop is refused" {
+  var bytes = Family.of(Records.parse("id,name,father,mother\na,,,\nb,,a,\n")).encode()
+  bytes[16] = 0b1111_0011  // The mothers become (()),
+  bytes[25] = 0b01         // with b as the root.
+  family = Family.decode(resealed(bytes))
+  expect family.to_csv() fails :own_ancestor(_)
+  expect explain.relation_between(family, 0, 1) fails :own_ancestor(_)
 }

@@ -3,14 +3,16 @@ import cli
 import error
 import io
 import printf
+import ./explain
 import ./family { Family }
 import ./records { Records }
 
 // Keeps a family tree in a small file, and explains how any two members are related.
 type Command =
-  | pack(table: cli.FileOrDash, Pack)     // pack a CSV table of id, name, father and mother
-  | unpack(family: cli.File)              // print a packed family as CSV
-  | find(family: cli.File, words: Words)  // list the people whose names contain these words
+  | pack(table: cli.FileOrDash, Pack)                    // pack a CSV of id,name,father,mother
+  | unpack(family: cli.File)                             // print a packed family as CSV
+  | relate(family: cli.File, first: Text, second: Text)  // explain a kinship, given ids or names
+  | find(family: cli.File, words: Words)                 // list the names that have these words
 
 type Words = List<Text> where it.size > 0
 
@@ -45,6 +47,11 @@ fn pack(table: Path?, out: Path) {
 
 fn load(file: cli.File) -> Family { Family.decode(io.read(file.path())) }
 
+fn relate(family: Family, first: Str, second: Str) {
+  text = explain.relation_between(family, family.identify(first), family.identify(second))
+  io.with_stdout(add => add(text))
+}
+
 fn find(family: Family, query: Str) {
   people = family.labels.with_words(query)
   if people.is_empty() { fail error.other("no name has those words") }
@@ -55,6 +62,7 @@ fn run(command: Command) {
   match command {
     :pack(table, options) => pack(table.path(), options.out.path())
     :unpack(file) => io.with_stdout(add => add(load(file).to_csv()))
+    :relate(file, first, second) => relate(load(file), first, second)
     :find(file, words) => find(load(file), words.join(" "))
   }
 }

@@ -89,3 +89,61 @@ test "find tells namesakes apart" with scenarios {
     expect run_command("find k.kin maya haddad") == refusal("no name has those words")
   })
 }
+
+test "relate shows every equally close line" with scenarios {
+  with_tool(() => {
+    expect run_command("relate k.kin 'maya khoury' 'Lucia Khoury'").stdout == """
+      Maya Khoury [19] is related to Lúcia Khoury [21] as double second cousin, and as half second cousin.
+
+      Nearest shared ancestors:
+        Youssef Khoury [1]
+        Mariam Saab [2]
+        Tanios Haddad [4]
+        Wadad Aoun [5]
+
+      As second cousin, through Youssef Khoury [1] and Mariam Saab [2]:
+        Maya Khoury [19]
+          -> father  Elias Khoury [12]
+          -> father  Boutros Khoury [6]
+          -> parents Youssef Khoury [1] and Mariam Saab [2]
+        Lúcia Khoury [21]
+          -> mother  Rima Haddad [13]
+          -> mother  Nadia Khoury [7]
+          -> parents Youssef Khoury [1] and Mariam Saab [2]
+
+      As second cousin, through Tanios Haddad [4] and Wadad Aoun [5]:
+        Maya Khoury [19]
+          -> father  Elias Khoury [12]
+          -> mother  Layla Haddad [10]
+          -> parents Tanios Haddad [4] and Wadad Aoun [5]
+        Lúcia Khoury [21]
+          -> mother  Rima Haddad [13]
+          -> father  Georges Haddad [11]
+          -> parents Tanios Haddad [4] and Wadad Aoun [5]
+
+      As half second cousin, through Youssef Khoury [1]:
+        Maya Khoury [19]
+          -> father  Elias Khoury [12]
+          -> father  Boutros Khoury [6]
+          -> father  Youssef Khoury [1]
+        Lúcia Khoury [21]
+          -> father  João Khoury [15]
+          -> father  Antoun Khoury [8]
+          -> father  Youssef Khoury [1]
+
+      """
+  })
+}
+
+test "relate never guesses who is meant" with scenarios {
+  with_tool(() => {
+    expect run_command("relate k.kin 19 Maya") == refusal(`nobody has the id or the name "Maya"`)
+    expect run_command("relate k.kin 'Youssef Khoury' 19") == refusal("""
+      2 people are called "Youssef Khoury", so give one of their ids:
+        Youssef Khoury [1]
+        Youssef Khoury [20], child of Elias Khoury [12] and Grace Walker [18]
+      """)
+    expect run_command("relate k.kin 19 'Maya Khoury'")
+      == CommandResult { stdout: "Maya Khoury [19] and Maya Khoury [19] are the same person.\n" }
+  })
+}

@@ -50,7 +50,7 @@ spec fn is_least(first: Ancestry, second: Ancestry, links: Int) -> Bool {
   }
 }
 
-// Returns every line through the nearest shared ancestors, which is none for strangers.
+// Returns every line through the nearest shared ancestors, with the direct and full ones first.
 pub fn lines(first: Ancestry, second: Ancestry) -> List<Line> {
   var found = List<Line>()
   for ancestor in nearest(first, second) {
@@ -70,7 +70,7 @@ pub fn lines(first: Ancestry, second: Ancestry) -> List<Line> {
     }
   }
 
-  found
+  found.sorted_by(line => line.fork is some(fork) and fork.blood != :full)
 }
 
 fn shared_parents(one: Parents, other: Parents) -> List<Person> {
