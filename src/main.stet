@@ -5,6 +5,7 @@ import io
 import printf
 import ./explain
 import ./family { Family }
+import ./invent
 import ./records { Records }
 
 // Keeps a family tree in a small file, and explains how any two members are related.
@@ -13,6 +14,7 @@ type Command =
   | unpack(family: cli.File)                             // print a packed family as CSV
   | relate(family: cli.File, first: Text, second: Text)  // explain a kinship, given ids or names
   | find(family: cli.File, words: Words)                 // list the names that have these words
+  | invent(people: u32, Invent)                          // print a made-up family as CSV
 
 type Words = List<Text> where it.size > 0
 
@@ -20,8 +22,13 @@ data Pack {
   out: cli.File,  // where to save the family
 }
 
+data Invent {
+  seed: Int = 1,  // the same seed gives the same family
+}
+
 Command is cli.Cli
 Pack is cli.Cli { out as "-o --out" }
+Invent is cli.Cli
 
 fn pack(table: Path?, out: Path) {
   // Records that are refused never replace a file.
@@ -64,6 +71,8 @@ fn run(command: Command) {
     :unpack(file) => io.with_stdout(add => add(load(file).to_csv()))
     :relate(file, first, second) => relate(load(file), first, second)
     :find(file, words) => find(load(file), words.join(" "))
+    :invent(people, options) =>
+      io.with_stdout(add => { invent.write_table(people, options.seed, row => add(row)) })
   }
 }
 

@@ -147,3 +147,12 @@ test "relate never guesses who is meant" with scenarios {
       == CommandResult { stdout: "Maya Khoury [19] and Maya Khoury [19] are the same person.\n" }
   })
 }
+
+test "a made-up family can be packed and asked about" with scenarios {
+  with_tool(() => {
+    table = run_command("invent 200 --seed 7").stdout
+    expect run_command("pack - -o made-up.kin", input: table).exit_code == 0
+    expect run_command("relate made-up.kin 1 200").stdout.contains("great-grandfather")
+    expect run_command("invent -1").exit_code == 2
+  })
+}
