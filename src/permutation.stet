@@ -1,14 +1,15 @@
 // A packed permutation that can be followed both ways, though only one way is stored.
 //
 // The index that holds a value comes just before that value in its cycle. To save going all the
-// way around, every eighth index of a long cycle has a shortcut back to the previous such index
-// (Munro, Raman, Raman and Rao). The shortcuts aren't saved, so they cost the file nothing.
+// way around, at least every eighth index of a long cycle has a shortcut back to the last that
+// had one (Munro, Raman, Raman and Rao). The shortcuts aren't saved, so they cost the file nothing.
 import bitset { BitSet }
 import cursor { Cursor }
 import ./damage { Damage }
 import ./packed { Packed }
 
 const shortcut_spacing = 8
+const anchor_spacing = 256  // An anchor is an index that's a multiple of this.
 
 pub type Permutation { values: Packed, shortcuts: Shortcuts }
 
@@ -19,26 +20,52 @@ pub fn Permutation.of(values: [u32]) -> Permutation {
 
 // Walks each cycle once, and returns none if the values aren't a permutation.
 fn with_shortcuts(take values: Packed) -> Permutation? {
-  var seen = BitSet.new(), shortcuts = List<Shortcut>()
-  for start in u32(0)..values.size {
-    if seen.has(start) { continue }
+  var survey = Survey { size: values.size }
 
-    var index = start, previous = start, steps = 0
-    while steps == 0 or index != start {
-      if index >= values.size or not seen.add(index) { return none }
-      if steps > 0 and steps % shortcut_spacing == 0 {
-        shortcuts.push(Shortcut { from: index, to: previous })
-        previous = index
-      }
-
-      index = values.get(index)
-      steps += 1
+  // One walk would wait for memory at every step. So the cycles are cut at their anchors, and all
+  // the pieces are walked side by side. The reads have a loop to themselves, so that they overlap.
+  var walks = List<Walk>()
+  for anchor in 0..Int(values.size) by anchor_spacing { walks.push(Walk.new(u32(anchor))) }
+  while not walks.is_empty() {
+    for edit walk in walks { walk.index = values.get(walk.index) }
+    for place in reverse 0..walks.size {
+      if try survey.arrive(edit walks[place]) { walks.swap_remove(place) }
     }
-
-    if previous != start { shortcuts.push(Shortcut { from: start, to: previous }) }
   }
 
-  Permutation { shortcuts: Shortcuts.of(values.size, shortcuts), values }
+  // That leaves the cycles that have no anchor.
+  for start in u32(0)..values.size {
+    if survey.reached.has(start) { continue }
+    var walk = Walk.new(start)
+    loop {
+      walk.index = values.get(walk.index)
+      if try survey.arrive(edit walk) { break }
+    }
+  }
+
+  Permutation { shortcuts: Shortcuts.of(values.size, survey.shortcuts), values }
+}
+
+// `previous` is where the walk's next shortcut will lead back to.
+type Walk { start: u32, index: u32, previous: u32, steps: u32 = 0 }
+
+fn Walk.new(start: u32) -> Walk { Walk { start, index: start, previous: start } }
+
+type Survey { size: u32, reached: BitSet = BitSet.new(), shortcuts: List<Shortcut> = [] }
+
+// Records a walk's step, and returns whether it was the last. Returns none if the step leads out of
+// range, or to an index that another step led to.
+fn Survey.arrive(edit self, edit walk: Walk) -> Bool? {
+  if walk.index >= @size or not @reached.add(walk.index) { return none }
+
+  walk.steps += 1
+  is_last = walk.index == walk.start or walk.index % anchor_spacing == 0
+  if (is_last or walk.steps % shortcut_spacing == 0) and walk.index != walk.previous {
+    @shortcuts.push(Shortcut { from: walk.index, to: walk.previous })
+    walk.previous = walk.index
+  }
+
+  is_last
 }
 
 pub fn Permutation.get(self, index: u32) -> u32 { @values.get(index) }

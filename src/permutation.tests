@@ -34,3 +34,17 @@ test "values that repeat or are out of range are refused" {
     expect loaded(values) fails :not_one_to_one
   }
 }
+
+test "a long cycle that has no anchor can be followed both ways" {
+  values = List.filled_by(1000, index => u32((index + 2) % 1000))
+  expect_both_ways(loaded(values), values)
+}
+
+test "one repeat in a long shuffle is refused" (seed: u32) {
+  var rng = random.new(seed)
+  var values = List.filled_by(1000, index => u32(index))
+  lost = each(256, rng.below(1000))
+  values[lost] = values[(lost + rng.between(1, 999)) % 1000]
+  rng.shuffle(edit values)
+  expect loaded(values) fails :not_one_to_one
+}
