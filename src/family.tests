@@ -19,11 +19,11 @@ test "the layout, worked by hand" {
     [0b1111_0101] + padding,  // The fathers are ()().
     [0b1111_0011] + padding,  // The mothers are (()).
     [1, 0b10],                // the permutation
-    [1, 0, 0],                // the stems of the ids
-    [2, 0b10_01],             // their numbers
-    [2, 2, 'A', 'l', 2, 'J', 'o', 1, 0b10],
-    [1, 1, ' ', 0],
-    [1, 1, 'B', 0],
+    [1, 0, 0, 0, 0],          // the stems of the ids
+    [0, 0, 2, 0b10_01],       // their numbers
+    [2, 2, 'A', 'l', 2, 'J', 'o', 0, 0, 1, 0b10],
+    [1, 1, ' ', 0, 0, 0],
+    [1, 1, 'B', 0, 0, 0],
   ])
 }
 

@@ -4,14 +4,15 @@
 // and each piece is stored as its place in a dictionary. An id such as I0042 is cut into a stem,
 // I00, which is stored the same way, and a number.
 //
-// Saved as the stems, the numbers and the three pieces of the names, in that order.
+// Saved as the stems, the numbers and the three pieces of the names, in that order. Each list of
+// numbers or codes is saved as a series (series.stet).
 import cursor { Cursor }
 import leb128
 import printf
 import text_search
 import ./damage { Damage }
-import ./packed { Packed }
 import ./pedigree { Person }
+import ./series
 
 pub data Label { id: Text, name: Text }
 
@@ -22,12 +23,18 @@ Label is Shown {
   }
 }
 
-pub type Labels { stems: Column, numbers: Packed, firsts: Column, middles: Column, lasts: Column }
+pub type Labels {
+  stems: Column,
+  numbers: List<u32>,
+  firsts: Column,
+  middles: Column,
+  lasts: Column,
+}
 
 pub fn Labels.of(labels: [Label]) -> Labels {
   Labels {
     stems: Column.of(labels.map(label => cut_id(label.id).0)),
-    numbers: Packed.of(labels.map(label => cut_id(label.id).1)),
+    numbers: labels.map(label => cut_id(label.id).1),
     firsts: Column.of(labels.map(label => cut_name(label.name).first)),
     middles: Column.of(labels.map(label => cut_name(label.name).middle)),
     lasts: Column.of(labels.map(label => cut_name(label.name).last)),
@@ -35,7 +42,7 @@ pub fn Labels.of(labels: [Label]) -> Labels {
 }
 
 pub fn Labels.id(self, person: Person) -> Text {
-  number = @numbers.get(person)
+  number = @numbers[person]
   if number == 0 { @stems.get(person) } else { "{@stems.get(person)}{number}" }
 }
 
@@ -47,7 +54,7 @@ pub fn Labels.get(self, person: Person) -> Label { Label { id: @id(person), name
 
 pub fn Labels.with_id(self, id: Str) -> List<Person> {
   (stem, number) = cut_id(id)
-  @everyone_who(person => @numbers.get(person) == number and @stems.get(person) == stem)
+  @everyone_who(person => @numbers[person] == number and @stems.get(person) == stem)
 }
 
 // Returns the people who have this whole name, apart from case, accents and spacing.
@@ -66,9 +73,9 @@ pub fn Labels.with_words(self, query: Str) -> List<Person> {
     lasts = @lasts.entries_with(word)
     if index == 0 { people = @everyone_who(_ => true) }
     people.retain(person => {
-      firsts[@firsts.codes.get(person)]
-        or middles[@middles.codes.get(person)]
-        or lasts[@lasts.codes.get(person)]
+      firsts[@firsts.codes[person]]
+        or middles[@middles.codes[person]]
+        or lasts[@lasts.codes[person]]
     })
   }
 
@@ -77,7 +84,7 @@ pub fn Labels.with_words(self, query: Str) -> List<Person> {
 
 fn Labels.everyone_who(self, matches: fn(Person) -> Bool) -> List<Person> {
   var people = List<Person>()
-  for person in u32(0)..@numbers.size {
+  for person in u32(0)..u32(@numbers.size) {
     if matches(person) { people.push(person) }
   }
 
@@ -92,7 +99,7 @@ fn search_words(text: Str) -> List<Text> {
 
 pub fn Labels.write(self, edit output: List<u8>) {
   @stems.write(edit output)
-  @numbers.write(edit output)
+  series.write(@numbers, edit output)
   @firsts.write(edit output)
   @middles.write(edit output)
   @lasts.write(edit output)
@@ -100,7 +107,7 @@ pub fn Labels.write(self, edit output: List<u8>) {
 
 pub fn Labels.read(edit input: Cursor, size: u32) -> Labels fails Damage {
   stems = Column.read(edit input, size)
-  numbers = Packed.read(edit input, size)
+  numbers = series.read(edit input, size)
   firsts = Column.read(edit input, size)
   middles = Column.read(edit input, size)
   Labels { stems, numbers, firsts, middles, lasts: Column.read(edit input, size) }
@@ -135,7 +142,7 @@ fn cut_name(name: Str) -> Pieces {
 //
 // Saved as the number of entries, each entry after its length, and then the codes. The number and
 // the lengths are in LEB128.
-type Column { entries: List<Text>, codes: Packed }
+type Column { entries: List<Text>, codes: List<u32> }
 
 fn Column.of(texts: [Str]) -> Column {
   var dictionary = Map<Text, u32>(), codes = List<u32>()
@@ -144,10 +151,10 @@ fn Column.of(texts: [Str]) -> Column {
     codes.push(dictionary.get_or_insert(text, unused))
   }
 
-  Column { entries: dictionary.keys(), codes: Packed.of(codes) }
+  Column { entries: dictionary.keys(), codes }
 }
 
-fn Column.get(self, person: Person) -> Str { @entries[@codes.get(person)] }
+fn Column.get(self, person: Person) -> Str { @entries[@codes[person]] }
 
 fn Column.entries_with(self, folded_word: Str) -> List<Bool> {
   @entries.map(entry => text_search.fold(entry).contains(folded_word))
@@ -156,7 +163,7 @@ fn Column.entries_with(self, folded_word: Str) -> List<Bool> {
 fn Column.write(self, edit output: List<u8>) {
   leb128.put(edit output, u64(@entries.size))
   for entry in @entries { cursor.put_length_prefixed(edit output, entry) }
-  @codes.write(edit output)
+  series.write(@codes, edit output)
 }
 
 fn Column.read(edit input: Cursor, size: u32) -> Column fails Damage {
@@ -167,10 +174,7 @@ fn Column.read(edit input: Cursor, size: u32) -> Column fails Damage {
     entries.push(entry.utf8() else fail :bad_label)
   }
 
-  codes = Packed.read(edit input, size)
-  for person in u32(0)..size {
-    if codes.get(person) >= entries.size { fail :bad_label }
-  }
-
+  codes = series.read(edit input, size)
+  if codes.any(code => code >= entries.size) { fail :bad_label }
   Column { entries, codes }
 }

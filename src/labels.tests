@@ -46,9 +46,9 @@ fn only_text(bytes: [u8]) -> Text {
 }
 
 test "a column with a bad code, bad UTF-8 or too few entries is refused" {
-  expect only_text([1, 1, 'a', 0]) == "a"
-  expect only_text([1, 1, 'a', 1, 1]) fails :bad_label
-  expect only_text([1, 1, 0xff, 0]) fails :bad_label
+  expect only_text([1, 1, 'a', 0, 0, 0]) == "a"
+  expect only_text([1, 1, 'a', 0, 0, 1, 1]) fails :bad_label
+  expect only_text([1, 1, 0xff, 0, 0, 0]) fails :bad_label
   expect only_text([0xff, 0xff, 0xff, 0xff, 0x7f, 0]) fails :truncated
 }
 

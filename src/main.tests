@@ -28,7 +28,7 @@ test "pack reads standard input, and says which columns it leaves out" with scen
   with_tool(() => {
     expect run_command("pack - -o one.kin", input: "id,name,father,mother,born\n1,Maya,,,1990")
       == CommandResult {
-        stderr: "The column \"born\" is left out.\nPacked 1 person into 47 bytes.\n",
+        stderr: "The column \"born\" is left out.\nPacked 1 person into 57 bytes.\n",
       }
   })
 }
