@@ -5,6 +5,7 @@ import io
 import printf
 import ./explain
 import ./family { Family }
+import ./inspect
 import ./invent
 import ./records { Records }
 
@@ -14,6 +15,7 @@ type Command =
   | unpack(family: cli.File)                             // print a packed family as CSV
   | relate(family: cli.File, first: Text, second: Text)  // explain a kinship, given ids or names
   | find(family: cli.File, words: Words)                 // list the names that have these words
+  | inspect(family: cli.File)                            // show where a file's bytes go
   | invent(people: u32, Invent)                          // print a made-up family as CSV
 
 type Words = List<Text> where it.size > 0
@@ -54,9 +56,10 @@ fn pack(table: Path?, out: Path) {
 
 fn load(file: cli.File) -> Family { Family.decode(io.read(file.path())) }
 
+fn print(text: Str) { io.with_stdout(add => add(text)) }
+
 fn relate(family: Family, first: Str, second: Str) {
-  text = explain.relation_between(family, family.identify(first), family.identify(second))
-  io.with_stdout(add => add(text))
+  print(explain.relation_between(family, family.identify(first), family.identify(second)))
 }
 
 fn find(family: Family, query: Str) {
@@ -68,9 +71,13 @@ fn find(family: Family, query: Str) {
 fn run(command: Command) {
   match command {
     :pack(table, options) => pack(table.path(), options.out.path())
-    :unpack(file) => io.with_stdout(add => add(load(file).to_csv()))
+    :unpack(file) => print(load(file).to_csv())
     :relate(file, first, second) => relate(load(file), first, second)
     :find(file, words) => find(load(file), words.join(" "))
+    :inspect(file) => {
+      bytes = io.read(file.path())
+      print(inspect.report(Family.decode(bytes), bytes.size))
+    }
     :invent(people, options) =>
       io.with_stdout(add => { invent.write_table(people, options.seed, row => add(row)) })
   }

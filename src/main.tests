@@ -156,3 +156,29 @@ test "a made-up family can be packed and asked about" with scenarios {
     expect run_command("invent -1").exit_code == 2
   })
 }
+
+test "inspect draws a small family's forests" with scenarios {
+  with_tool(() => {
+    expect run_command("pack pair.csv -o pair.kin").exit_code == 0
+    expect run_command("inspect pair.kin").stdout == """
+      2 people in 68 bytes
+        fathers                 8 bytes   32.0 bits each
+        mothers                 8 bytes   32.0 bits each
+        permutation             2 bytes    8.0 bits each
+        ids and names          38 bytes  152.0 bits each
+
+      fathers      ()()
+      mothers      (())
+      permutation  0 1
+
+      """
+  })
+}
+
+test "a family of nobody is still a family" with scenarios {
+  with_tool(() => {
+    expect run_command("pack - -o none.kin", input: run_command("invent 0").stdout).exit_code == 0
+    expect run_command("inspect none.kin").stdout == "0 people in 32 bytes\n"
+    expect run_command("relate none.kin 1 2") == refusal(`nobody has the id or the name "1"`)
+  })
+}
