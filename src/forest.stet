@@ -9,7 +9,6 @@
 //   parentheses  ( ( ) ( ( ) ) ) ( )
 //   node         0 1   2 3       4
 //   depth        0 1 2 1 2 3 2 1 0 1
-import arrays
 import cursor { Cursor }
 import ./damage { Damage }
 
@@ -189,7 +188,7 @@ fn dip(byte: u8) -> i8 {
   i8(least)
 }
 
-const dips: [i8; 256] = arrays.filled_by(byte => dip(u8(byte)))
+const dips: List<i8> = List.filled_by(256, byte => dip(u8(byte)))
 
 // Returns the position of the 1 that has `rank` other 1s below it.
 fn select(word: u64, rank: Int) -> Int {
