@@ -17,3 +17,19 @@
 5. The cousinship that I'm told is the one that the chains show.
 6. A record that makes someone their own ancestor is refused, through any mix of fathers and mothers.
 7. A file that was damaged on its way to me is refused, and never read as a different family.
+
+## Other rules
+- A parent's id has to have a row, so "?" or "unknown" in a parent's cell is refused.
+- Ids are unique and never empty, and their case counts. Spaces around a cell are dropped.
+- The table is UTF-8, separated by commas, semicolons, tabs or bars. Other columns are left out, with
+  a warning. `unpack` lists people in the order of the forest of fathers, and not in the table's.
+- An id wins over a name. A name matches whatever its case, accents and spacing, and one that several
+  people have is refused with a list of them.
+- Each pair of siblings that the two people descend from is one line. Two lines of the same kind are
+  "double", and three "triple". Another equally short way up to the same sibling is shown as a detour.
+- "Half" is said only if both siblings' other parents are known. Otherwise it's "full or half".
+- Sex isn't recorded, so words such as "aunt" are used only for someone who is a mother or a father.
+- Marriage doesn't make people relatives.
+- The exit code is 0 for any answer, including "no shared ancestor", 1 for a refusal, a file that
+  can't be used or a `find` with no match, and 2 for a wrong command line.
+- The checksum catches accidents. It doesn't show who wrote a file.
