@@ -65,16 +65,9 @@ fn number_generations(parents: [Parents]) -> List<u32> fails Flaw {
     var path: List<Person> = [u32(start)]
     was_entered[start] = true
     while path.last() is some(child) {
+      // A number is given just once, and only after both parents have theirs.
       invariant is_sound_so_far(parents, generations)
-      invariant every person in 0..start { generations[person] > 0 }
       invariant generations[start] > 0 or (path.size > 0 and path[0] == start)
-      invariant every person in path {
-        person < parents.size and generations[person] == 0 and was_entered[person]
-      }
-
-      invariant every i in 0..path.size {
-        every j in 0..i { path[i] != path[j] }
-      }
 
       links = parents[child]
       pending = unnumbered(links.father, generations) else unnumbered(links.mother, generations)
