@@ -26,5 +26,6 @@ fn cost(part: Str, people: Size, write: fn(edit List<u8>)) -> Text {
   var bytes = List<u8>()
   write(edit bytes)
   bits_each = (8.0 * F64(bytes.size) / F64(people)).to_fixed(1)
-  "  {part.pad_end(13)} {bytes.size.with_commas().pad_start(11)} bytes {bits_each.pad_start(6)} bits each\n"
+  size = bytes.size.with_commas()
+  "  {part.pad_end(13)} {size.pad_start(11)} bytes {bits_each.pad_start(6)} bits each\n"
 }

@@ -37,7 +37,8 @@ type Member {
 type Story {
   rng: random.Rng,
   unmarried: Deque<Member> = Deque(),  // eldest first
-  // not yet written. Parents come first, so the table can end anywhere
+
+  // The rows that haven't been written yet. Parents come first, so the table can end at any row.
   rows: Deque<Text> = Deque(),
   last_id: Int = 0,
 }

@@ -182,3 +182,14 @@ test "a family of nobody is still a family" with scenarios {
     expect run_command("relate none.kin 1 2") == refusal(`nobody has the id or the name "1"`)
   })
 }
+
+test "a large family's namesakes and parentheses don't flood the screen" with scenarios {
+  table = "id,name,father,mother\n" + List.filled_by(41, id => "{id},Ali,,\n").join("")
+  with_tool(() => {
+    expect run_command("pack - -o ali.kin", input: table).exit_code == 0
+    lines = run_command("relate ali.kin Ali 0").stderr.lines()
+    expect lines.size == 12 and lines.last() == "The find command lists them all."
+    expect run_command("find ali.kin Ali").stdout.lines().size == 41
+    expect run_command("inspect ali.kin").stdout.lines().size == 5
+  })
+}
