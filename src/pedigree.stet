@@ -20,18 +20,47 @@ pub fn Parents.known(self) -> List<Person> { Side.all.filter_map(side => @on(sid
 
 pub fn Parents.has(self, person: Person) -> Bool { @father == person or @mother == person }
 
+// Whether `parent` is recorded as the child's father or mother. An unknown parent is nobody.
+pub spec fn is_parent(parents: [Parents], child: Person, parent: Person) -> Bool {
+  child < parents.size and (parents[child].father == parent or parents[child].mother == parent)
+}
+
+// Whether the chain leads up from `bottom` to `top`, by a recorded parent at each step.
+pub spec fn is_chain(parents: [Parents], chain: [Person], bottom: Person, top: Person) -> Bool {
+  chain.size > 0
+    and chain[0] == bottom
+    and chain[chain.size - 1] == top
+    and every step in 1..chain.size { is_parent(parents, chain[step - 1], chain[step]) }
+}
+
 pub type Flaw =
   | own_ancestor(List<Person>)  // A chain of parents that ends with the person it starts with.
   | father_and_mother(Person)
+
+spec fn has_flaw(parents: [Parents], flaw: Flaw) -> Bool {
+  match flaw {
+    :own_ancestor(chain) => chain.size >= 2 and is_chain(parents, chain, chain[0], chain[0])
+    :father_and_mother(person) => is_father_and_mother(parents, person)
+  }
+}
+
+spec fn is_father_and_mother(parents: [Parents], person: Person) -> Bool {
+  (any links in parents { links.father == person })
+    and any links in parents { links.mother == person }
+}
 
 // `parents` is indexed by Person. `generations` is the evidence that it has no loop.
 pub type Pedigree { pub readonly parents: List<Parents>, generations: List<u32> }
   claim @generations.size == @parents.size
   claim every child, links in @parents { is_after(links, @generations[child], @generations) }
+  claim every person: Person { not is_father_and_mother(@parents, person) }
 
 // Every parent has to be in the list.
 pub fn Pedigree.of(take parents: List<Parents>) -> Pedigree fails Flaw {
   claim if succeeds { result.parents == old parents }
+
+  // Records are refused only for a flaw that they really have, so those that have none never are.
+  claim if fails flaw { has_flaw(old parents, flaw) }
 
   generations = number_generations(parents)
   if father_and_mother(parents) is some(person) { fail :father_and_mother(person) }
@@ -39,8 +68,17 @@ pub fn Pedigree.of(take parents: List<Parents>) -> Pedigree fails Flaw {
 }
 
 fn father_and_mother(parents: [Parents]) -> Person? {
+  claim if result is some(person) { is_father_and_mother(parents, person) }
+  claim if result is none {
+    every person: Person { not is_father_and_mother(parents, person) }
+  }
+
   var is_father = List.filled(parents.size, false)
-  for links in parents {
+  for child, links in parents {
+    invariant every person, is_marked in is_father {
+      is_marked == any earlier in 0..child { parents[earlier].father == person }
+    }
+
     if links.father is some(father) { is_father[father] = true }
   }
 
@@ -55,6 +93,8 @@ fn number_generations(parents: [Parents]) -> List<u32> fails Flaw {
     every child, links in parents { is_after(links, result[child], result) }
   }
 
+  claim if fails flaw { has_flaw(parents, flaw) }
+
   var generations = List.filled(parents.size, u32(0))  // 0 is for someone who has no number yet.
   var was_entered = List.filled(parents.size, false)
   for start in 0..parents.size {
@@ -68,6 +108,7 @@ fn number_generations(parents: [Parents]) -> List<u32> fails Flaw {
       // A number is given just once, and only after both parents have theirs.
       invariant is_sound_so_far(parents, generations)
       invariant generations[start] > 0 or (path.size > 0 and path[0] == start)
+      invariant every step in 1..path.size { is_parent(parents, path[step - 1], path[step]) }
 
       links = parents[child]
       pending = unnumbered(links.father, generations) else unnumbered(links.mother, generations)
@@ -117,11 +158,7 @@ spec fn is_sound_so_far(parents: [Parents], generations: [u32]) -> Bool {
 
 // No chain of fathers and mothers comes back to the person it starts with.
 pub proof fn nobody_is_their_own_ancestor(pedigree: Pedigree, chain: [Person]) {
-  require chain.size >= 2, every person in chain { person < pedigree.parents.size }
-  require every step in 1..chain.size {
-    pedigree.parents[chain[step - 1]].father == chain[step]
-      or pedigree.parents[chain[step - 1]].mother == chain[step]
-  }
+  require chain.size >= 2, is_chain(pedigree.parents, chain, chain[0], chain[chain.size - 1])
 
   claim pedigree.generations[chain[chain.size - 1]] < pedigree.generations[chain[0]]
   claim chain[chain.size - 1] != chain[0]
