@@ -8,41 +8,106 @@ import cursor { Cursor }
 import ./damage { Damage }
 import ./packed { Packed }
 
+part proofs/permutation
+
 const shortcut_spacing = 8
 const anchor_spacing = 256  // An anchor is an index that's a multiple of this.
 
 pub type Permutation { values: Packed, shortcuts: Shortcuts }
+  claim is_one_to_one(@values.numbers())
+
+// Whether the list holds each of its own indexes once.
+pub spec fn is_one_to_one(values: [u32]) -> Bool {
+  (every value in values { value < values.size }) and values.all_distinct(value => value)
+}
+
+pub spec fn Permutation.numbers(self) -> [u32] { @values.numbers() }
 
 // `values` has to hold each of its own indexes once.
 pub fn Permutation.of(values: [u32]) -> Permutation {
+  claim result.numbers() == values
+
   with_shortcuts(Packed.of(values)) else panic("the values aren't a permutation")
 }
 
 // Walks each cycle once, and returns none if the values aren't a permutation.
 fn with_shortcuts(take values: Packed) -> Permutation? {
+  spec numbers = (old values).numbers()
+  claim (result is not none) == is_one_to_one(numbers)
+  claim if result is some(permutation) { permutation.values == values }
+
   var survey = Survey { size: values.size }
 
   // One walk would wait for memory at every step. So the cycles are cut at their anchors, and all
   // the pieces are walked side by side. The reads have a loop to themselves, so that they overlap.
-  var walks = List<Walk>()
-  for anchor in 0..Int(values.size) by anchor_spacing { walks.push(Walk.new(u32(anchor))) }
+  anchors = u32(Int(values.size).ceil_div(anchor_spacing))
+  var walks = List.filled_by(anchors, anchor => Walk.new(u32(anchor * anchor_spacing)))
   while not walks.is_empty() {
-    for edit walk in walks { walk.index = values.get(walk.index) }
+    // Each walk ends at an anchor of its own, so they're all reached in the end.
+    invariant walks.size == anchors_left(survey.reached, anchors)
+    invariant survey.is_sound(numbers) and are_apart(walks, 0, numbers, survey.reached)
+
+    spec before = walks
+    for place, edit walk in walks {
+      invariant every other in 0..walks.size {
+        walks[other].start == before[other].start
+          and heading(walks, place, numbers, other) == heading(before, 0, numbers, other)
+      }
+
+      invariant every other in place..walks.size { walks[other] == before[other] }
+
+      walk.index = values.get(walk.index)
+    }
+
     for place in reverse 0..walks.size {
+      invariant place <= walks.size and walks.size == anchors_left(survey.reached, anchors)
+      invariant survey.is_sound(numbers) and are_apart(walks, place, numbers, survey.reached)
+
+      spec was_reached = survey.reached
+      spec earlier = walks
+      prove walks[place].index == heading(walks, place + 1, numbers, place)
       if try survey.arrive(edit walks[place]) { walks.swap_remove(place) }
+      proof arrival_is_counted(was_reached, survey.reached, anchors, earlier[place].index)
+      proof walks_stay_apart(earlier, walks, place, numbers, was_reached, survey.reached)
     }
   }
 
   // That leaves the cycles that have no anchor.
   for start in u32(0)..values.size {
+    invariant survey.is_sound(numbers)
+    invariant every index in 0..numbers.size {
+      if index < start or index % anchor_spacing == 0 { survey.reached.has(index) }
+    }
+
+    invariant if is_one_to_one(numbers) {
+      every index, value in numbers {
+        if survey.reached.has(value) { survey.reached.has(index) }
+      }
+    }
+
     if survey.reached.has(start) { continue }
     var walk = Walk.new(start)
     loop {
+      invariant survey.is_sound(numbers) and walk.start == start and walk.index < numbers.size
+      invariant every index in 0..numbers.size {
+        if index < start or index % anchor_spacing == 0 { survey.reached.has(index) }
+      }
+
+      invariant walk.index == start or survey.reached.has(walk.index)
+      invariant if is_one_to_one(numbers) {
+        every index, value in numbers {
+          if survey.reached.has(value) {
+            index != walk.index and (index == start or survey.reached.has(index))
+          }
+        }
+      }
+
       walk.index = values.get(walk.index)
       if try survey.arrive(edit walk) { break }
     }
   }
 
+  proof onto_is_one_to_one(numbers)
   Permutation { shortcuts: Shortcuts.of(values.size, survey.shortcuts), values }
 }
 
@@ -68,10 +133,14 @@ fn Survey.arrive(edit self, edit walk: Walk) -> Bool? {
   is_last
 }
 
-pub fn Permutation.get(self, index: u32) -> u32 { @values.get(index) }
+pub fn Permutation.get(self, index: u32) -> u32 {
+  claim @numbers().get(index) == result
+
+  @values.get(index)
+}
 
 pub fn Permutation.index_of(self, value: u32) -> u32 {
-  claim @get(result) == value
+  claim @numbers().get(result) == value
 
   var index = value, has_gone_back = false
   for _ in 0..=shortcut_spacing {
@@ -88,9 +157,24 @@ pub fn Permutation.index_of(self, value: u32) -> u32 {
   panic("a shortcut is always within reach")
 }
 
-pub fn Permutation.write(self, edit output: List<u8>) { @values.write(edit output) }
+pub spec fn Permutation.saved(self) -> [u8] { @values.saved() }
+
+pub fn Permutation.write(self, edit output: List<u8>) {
+  claim output == old output + @saved()
+
+  @values.write(edit output)
+}
 
 pub fn Permutation.read(edit input: Cursor, size: u32) -> Permutation fails Damage {
+  claim if succeeds { result.numbers().size == size }
+  claim every sent: Permutation {
+    if sent.numbers().size == size and (old input.rest).starts_with(sent.saved()) {
+      succeeds
+        and result.numbers() == sent.numbers()
+        and old input.rest == sent.saved() + input.rest
+    }
+  }
+
   with_shortcuts(Packed.read(edit input, size)) else fail :not_one_to_one
 }
 
