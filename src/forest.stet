@@ -12,6 +12,8 @@
 import cursor { Cursor }
 import ./damage { Damage }
 
+part proofs/forest
+
 const block_words = 8
 const block_bits = block_words * 64
 
@@ -23,6 +25,16 @@ pub type Forest {
   // binary tree of the least depth in each run of blocks, with the children of i at 2i and 2i + 1.
   opens_before: List<Int>,
   least_depths: List<Int>,
+}
+  claim is_balanced(@size, @words)
+  claim every block, count in @opens_before { count == opens(@words, block * block_bits) }
+  claim is_tree_of(@least_depths, @words)
+
+// Each node's parent, as the parentheses give it when they're read one at a time.
+pub spec fn Forest.parents(self) -> [u32?] {
+  claim result.size == @size
+
+  parents_before(@words, 2 * @size)
 }
 
 // Returns the forest, and the node that each index of `parents` became. Siblings keep their order.
@@ -58,20 +70,52 @@ pub fn Forest.of(parents: [u32?]) -> (Forest, List<u32>) {
 
 // Returns none if the parentheses don't match.
 fn indexed(size: u32, take words: List<u64>) -> Forest? {
+  proved require words.size == word_count(size)
+  claim (result is not none) == is_balanced(size, old words)
+  claim if result is some(forest) { forest.size == size and forest.words == old words }
+
   var leaves = 1
-  while leaves * block_words < words.size { leaves *= 2 }
+  while leaves * block_words < words.size {
+    invariant is_doubling(leaves)
+
+    leaves *= 2
+  }
 
   var opens_before = List<Int>(), least_depths = List.filled(2 * leaves, Int.max_value()), depth = 0
   for index, word in words {
+    invariant depth == depth_at(words, index * 64)
+    invariant opens_before.size == index.ceil_div(block_words)
+    invariant every block, count in opens_before { count == opens(words, block * block_bits) }
+    invariant least_depths.size == 2 * leaves and least_depths[0] == Int.max_value()
+    invariant leaves_cover(least_depths, words, index * 64)
+    invariant if is_never_negative(words) {
+      every least in least_depths { least >= 0 }
+    }
+
     if index % block_words == 0 { opens_before.push((index * 64 + depth) / 2) }
     edit least = least_depths[leaves + index / block_words]
-    for byte in word.le_bytes() {
+    spec earlier = least
+    for at, byte in word.le_bytes() {
+      spec start = index * 64 + at * 8
+
+      invariant depth == depth_at(words, start) and least <= earlier
+      invariant every position in index * 64..start { least <= depth_at(words, position) }
+      invariant if is_never_negative(words) { least >= 0 }
+
+      prove byte == byte_at(words, start) by { cases at }
+      proof byte_rises_and_dips(words, start)
       least = min(least, depth + dips[byte])
       depth += rise(byte)
     }
   }
 
   for run in reverse 1..leaves {
+    invariant least_depths.size == 2 * leaves and least_depths[0] == Int.max_value()
+    invariant leaves_cover(least_depths, words, words.size * 64) and runs_cover(least_depths, run)
+    invariant if is_never_negative(words) {
+      every least in least_depths { least >= 0 }
+    }
+
     least_depths[run] = min(least_depths[2 * run], least_depths[2 * run + 1])
   }
 
@@ -80,14 +124,18 @@ fn indexed(size: u32, take words: List<u64>) -> Forest? {
     if not is_open(words, position) { return none }
   }
 
+  proof padding_opens(words, end, words.size * 64)
+  proof root_covers_all(least_depths, words)
   if least_depths[1] < 0 or depth != words.size * 64 - end { return none }
   Forest { size, words, opens_before, least_depths }
 }
 
 pub fn Forest.parent(self, node: u32) -> u32? {
   require node < @size
+  claim result == @parents()[node]
 
   position = @position_of(node)
+  proof parent_is_listed(@words, position, 2 * @size)
   depth = 2 * Int(node) - position
   if depth == 0 { return none }
 
@@ -103,27 +151,61 @@ pub fn Forest.has_children(self, node: u32) -> Bool {
 
 // Returns where the node's "(" is.
 fn Forest.position_of(self, node: u32) -> Int {
-  block = @opens_before.partition_point(opens => opens <= node) - 1
+  claim opens_at(@words, result) and opens(@words, result) == node
+
+  block = @opens_before.partition_point(count => count <= node) - 1
   var index = block * block_words, to_skip = node - @opens_before[block]
   while @words[index].count_ones() <= to_skip {
+    invariant to_skip == node - opens(@words, index * 64)
+
+    proof word_opens(@words, index, 64)
     to_skip -= @words[index].count_ones()
     index += 1
   }
 
+  proof word_opens(@words, index, select(@words[index], to_skip))
   index * 64 + select(@words[index], to_skip)
 }
 
 // Returns the last position before `end` that's less deep than `end`, whose depth is `depth`.
 fn Forest.last_below(self, depth: Int, end: Int) -> Int {
+  proved require 0 <= end < @words.size * 64 and depth == depth_at(@words, end)
+  claim 0 <= result < end and depth_at(@words, result) < depth
+  claim stays_at_least(@words, result + 1, end, depth)
+
   block = end / block_bits
   if @scan_back(block, end, depth, depth) is some(position) { return position }
 
   // Climb until the run to the left goes low enough, and then find its last block that does.
   leaves = @least_depths.size / 2
   var run = leaves + block
-  while run % 2 == 0 or @least_depths[run - 1] >= depth { run /= 2 }
+  while run % 2 == 0 or @least_depths[run - 1] >= depth {
+    invariant 0 <= run < 2 * leaves
+    invariant if run > 0 {
+      run_start(run, leaves) <= end and stays_at_least(@words, run_start(run, leaves), end, depth)
+    }
+
+    proof if run > 1 and run % 2 == 1 {
+      runs_touch(run - 1, leaves)
+      run_covers(@least_depths, @words, run - 1)
+    }
+
+    run /= 2
+  }
+
   run -= 1
-  while run < leaves { run = 2 * run + Int(@least_depths[2 * run + 1] < depth) }
+  proof runs_touch(run, leaves)
+  while run < leaves {
+    invariant 0 < run < 2 * leaves and run_end(run, leaves) <= end
+    invariant stays_at_least(@words, run_end(run, leaves), end, depth)
+
+    proof {
+      runs_touch(2 * run, leaves)
+      run_covers(@least_depths, @words, 2 * run + 1)
+    }
+
+    run = 2 * run + Int(@least_depths[2 * run + 1] < depth)
+  }
 
   found = run - leaves
   found_end = (found + 1) * block_bits
@@ -133,10 +215,23 @@ fn Forest.last_below(self, depth: Int, end: Int) -> Int {
 
 // Returns the block's last position before `end` whose depth is less than `limit`.
 fn Forest.scan_back(self, block: Size, end: Size, end_depth: Int, limit: Int) -> Int? {
+  proved require end <= @words.size * 64 and end_depth == depth_at(@words, end)
+  claim if result is some(found) {
+    0 <= found < end
+      and depth_at(@words, found) < limit
+      and stays_at_least(@words, found + 1, end, limit)
+  } else {
+    stays_at_least(@words, block * block_bits, end, limit)
+  }
+
   var position = end, depth = end_depth
   while position > block * block_bits {
+    invariant position <= end and depth == depth_at(@words, position)
+    invariant stays_at_least(@words, position, end, limit)
+
     if position % 8 == 0 {
       byte = u8.wrap(@words[(position - 8) / 64] >> ((position - 8) % 64))
+      proof byte_rises_and_dips(@words, position - 8)
       if depth - rise(byte) + dips[byte] >= limit {
         position -= 8
         depth -= rise(byte)
@@ -161,11 +256,38 @@ pub fn Forest.parentheses(self) -> Text {
   text
 }
 
-pub fn Forest.write(self, edit output: List<u8>) { output.put_le64s(@words, word => word) }
+pub spec fn Forest.saved(self) -> [u8] {
+  claim result.size == 8 * @words.size
+
+  range_list(0, 8 * @words.size).map(at => byte_at(@words, 8 * at))
+}
+
+pub fn Forest.write(self, edit output: List<u8>) {
+  claim output == old output + @saved()
+
+  output.put_le64s(@words, word => word)
+  proof words_are_saved(self, output[old output.size..])
+}
 
 pub fn Forest.read(edit input: Cursor, size: u32) -> Forest fails Damage {
+  claim if succeeds { result.size == size }
+  claim every sent: Forest {
+    if sent.size == size and (old input.rest).starts_with(sent.saved()) {
+      succeeds
+        and result.parents() == sent.parents()
+        and old input.rest == sent.saved() + input.rest
+    }
+  }
+
   bytes = input.bytes(8 * word_count(size)) catch _ { fail :truncated }
-  indexed(size, bytes.load_le64s(word => word)) else fail :unbalanced
+  words = bytes.load_le64s(word => word)
+  prove every sent: Forest {
+    if bytes == sent.saved() { words == sent.words }
+  } by {
+    words_are_loaded(sent, bytes)
+  }
+
+  indexed(size, words) else fail :unbalanced
 }
 
 fn word_count(size: u32) -> Size { Int(size).ceil_div(32) }
