@@ -11,8 +11,9 @@
 //   depth        0 1 2 1 2 3 2 1 0 1
 import cursor { Cursor }
 import ./damage { Damage }
+import ./permutation { is_one_to_one }
 
-part proofs/forest
+part proofs/forest, proofs/forest_walk
 
 const block_words = 8
 const block_bits = block_words * 64
@@ -40,32 +41,93 @@ pub spec fn Forest.parents(self) -> [u32?] {
 // Returns the forest, and the node that each index of `parents` became. Siblings keep their order.
 // The links mustn't have a loop.
 pub fn Forest.of(parents: [u32?]) -> (Forest, List<u32>) {
-  size = u32(parents.size)
-
-  // The roots are listed as the children of an extra node, at the end.
-  var first_child = List<u32?>.filled(parents.size + 1, none)
-  var next_sibling = List<u32?>.filled(size, none)
-  for child, parent in reverse parents {
-    next_sibling[child] = replace(edit first_child[parent else size], u32(child))
+  proved require every parent in parents {
+    if parent is some(index) { index < parents.size }
   }
+
+  claim result.0.size == parents.size and result.1.size == parents.size and is_one_to_one(result.1)
+  claim every child, parent in parents {
+    result.0.parents()[result.1[child]] == parent.map(index => result.1[index])
+  }
+
+  size = u32(parents.size)
+  (first_child, next_sibling) = list_children(parents)
 
   // Every bit starts as a "(", so the walk only has to write each ")".
   var words = List.filled(word_count(size), u64.max_value()), nodes = List.filled(size, u32(0))
   var open = List<u32>(), next = first_child[size], opened = u32(0)
+  spec var trail = Trail { depths: [0], starts: range_list(0, size).map(_ => -1) }
   for position in 0..2 * parents.size {
+    invariant words.size == word_count(size) and nodes.size == size
+    invariant trail.depths.size == position + 1 and open.size == 2 * opened - position
+    invariant trail.is_walk_of(parents, open, next) and trail.is_written_in(words)
+    invariant trail.is_numbered_by(nodes, opened)
+
+    spec (was_open, old_words, old_nodes) = (open, words, nodes)
     if next is some(entered) {
       nodes[entered] = opened
       opened += 1
       open.push(entered)
       next = first_child[entered]
+      proof {
+        entering_keeps_walk(trail, parents, was_open, entered, next)
+        entering_keeps_numbers(trail, old_nodes, opened - 1, entered)
+      }
+
+      spec trail = trail.enter(entered)
     } else {
       left = open.pop() else panic("the links have a loop")
       words[position / 64] ^= u64(1) << (position % 64)
       next = next_sibling[left]
+      proof {
+        leaving_keeps_walk(trail, parents, was_open, next)
+        leaving_is_written(trail, old_words, words)
+      }
+
+      spec trail = trail.leave()
     }
   }
 
-  (indexed(size, words) else panic("a walk closes what it opens"), nodes)
+  forest = indexed(size, words) else panic("a walk closes what it opens")
+  proof walk_gives_parents(trail, parents, forest, nodes, opened)
+  (forest, nodes)
+}
+
+// Returns each node's first child, and each one's next sibling. The roots are listed as the
+// children of an extra node, at the end.
+fn list_children(parents: [u32?]) -> (List<u32?>, List<u32?>) {
+  proved require every parent in parents {
+    if parent is some(index) { index < parents.size }
+  }
+
+  claim every node, first in result.0 {
+    if first is some(child) {
+      child < parents.size and Int(parents[child] else parents.size) == node
+    }
+  }
+
+  claim result.1.size == parents.size and every node, next in result.1 {
+    if next is some(sibling) {
+      node < sibling < parents.size and parents[sibling] == parents[node]
+    }
+  }
+
+  size = u32(parents.size)
+  var first_child = List<u32?>.filled(parents.size + 1, none)
+  var next_sibling = List<u32?>.filled(size, none)
+  for child, parent in reverse parents {
+    invariant every node, first in first_child {
+      if first is some(later) { child <= later < size and (parents[later] else size) == node }
+    }
+
+    invariant every node, next in next_sibling {
+      if next is some(sibling) { node < sibling < size and parents[sibling] == parents[node] }
+    }
+
+    next_sibling[child] = replace(edit first_child[parent else size], u32(child))
+  }
+
+  (first_child, next_sibling)
 }
 
 // Returns none if the parentheses don't match.
