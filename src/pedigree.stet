@@ -1,4 +1,5 @@
 // Who is whose parent, as a plain list, and the checks that such a list has to pass.
+import ./permutation { is_one_to_one }
 
 // People are numbered from 0.
 pub type Person = u32
@@ -31,6 +32,22 @@ pub spec fn is_chain(parents: [Parents], chain: [Person], bottom: Person, top: P
     and chain[0] == bottom
     and chain[chain.size - 1] == top
     and every step in 1..chain.size { is_parent(parents, chain[step - 1], chain[step]) }
+}
+
+// Whether `after` records the same family as `before`, with each person `p` now numbered
+// `people[p]`. A parent who was unknown still is.
+pub spec fn is_renumbering(before: [Parents], after: [Parents], people: [Person]) -> Bool {
+  people.size == before.size
+    and after.size == before.size
+    and is_one_to_one(people)
+    and every child, parents in before {
+      is_renumbered(parents.father, after[people[child]].father, people)
+        and is_renumbered(parents.mother, after[people[child]].mother, people)
+    }
+}
+
+spec fn is_renumbered(before: Person?, after: Person?, people: [Person]) -> Bool {
+  if before is some(known) { known < people.size and after == people[known] } else { after is none }
 }
 
 pub type Flaw =
