@@ -30,8 +30,23 @@ pub type Labels {
   middles: Column,
   lasts: Column,
 }
+  claim @stems.codes.size == @numbers.size and @firsts.codes.size == @numbers.size
+  claim @middles.codes.size == @numbers.size and @lasts.codes.size == @numbers.size
+
+pub spec fn Labels.size(self) -> Int { @numbers.size }
+
+// Whether the person's pieces add up to this id and this name.
+pub spec fn Labels.spell(self, person: Person, label: Label) -> Bool {
+  person < @size()
+    and label.id.bytes == @stems.text(person) + digits(@numbers[person])
+    and label.name.bytes == @firsts.text(person) + @middles.text(person) + @lasts.text(person)
+}
 
 pub fn Labels.of(labels: [Label]) -> Labels {
+  require labels.size <= u32.max_value()
+  claim result.size() == labels.size
+  claim every person, label in labels { result.spell(u32(person), label) }
+
   Labels {
     stems: Column.of(labels.map(label => cut_id(label.id).0)),
     numbers: labels.map(label => cut_id(label.id).1),
@@ -50,7 +65,11 @@ pub fn Labels.name(self, person: Person) -> Text {
   "{@firsts.get(person)}{@middles.get(person)}{@lasts.get(person)}"
 }
 
-pub fn Labels.get(self, person: Person) -> Label { Label { id: @id(person), name: @name(person) } }
+pub fn Labels.get(self, person: Person) -> Label {
+  claim @spell(person, result)
+
+  Label { id: @id(person), name: @name(person) }
+}
 
 pub fn Labels.with_id(self, id: Str) -> List<Person> {
   (stem, number) = cut_id(id)
@@ -97,7 +116,13 @@ fn search_words(text: Str) -> List<Text> {
   words
 }
 
+pub spec fn Labels.saved(self) -> [u8] {
+  @stems.saved() + series.saved(@numbers) + @firsts.saved() + @middles.saved() + @lasts.saved()
+}
+
 pub fn Labels.write(self, edit output: List<u8>) {
+  claim output == old output + @saved()
+
   @stems.write(edit output)
   series.write(@numbers, edit output)
   @firsts.write(edit output)
@@ -106,6 +131,13 @@ pub fn Labels.write(self, edit output: List<u8>) {
 }
 
 pub fn Labels.read(edit input: Cursor, size: u32) -> Labels fails Damage {
+  claim if succeeds { result.size() == size }
+  claim every sent: Labels {
+    if sent.size() == size and (old input.rest).starts_with(sent.saved()) {
+      succeeds and result == sent and old input.rest == sent.saved() + input.rest
+    }
+  }
+
   stems = Column.read(edit input, size)
   numbers = series.read(edit input, size)
   firsts = Column.read(edit input, size)
@@ -118,9 +150,21 @@ const max_digits = 9
 
 // Returns the stem and the number, which has no leading zeros. It's 0 if the id is all stem.
 fn cut_id(id: Str) -> (Str, u32) {
+  claim id.bytes == result.0.bytes + digits(result.1)
+
   var stem_size = id.size, number = 0, unit = 1
   for at in reverse max(id.size - max_digits, 0)..id.size {
+    invariant at <= stem_size <= id.size and unit == ten_to(id.size - at)
+    invariant every byte in id.bytes[at..] { digit_of(byte) < 10 }
+    invariant number == value_of_digits(id.bytes[at..], 10)
+      and id.bytes[stem_size..] == digits(number)
+
     digit = id[at].to_digit(10) else break
+    proof {
+      first_digit_counts(id.bytes[at..])
+      one_decimal(id.bytes[at..])
+    }
+
     if digit > 0 { stem_size = at }
     number += digit * unit
     unit *= 10
@@ -129,10 +173,31 @@ fn cut_id(id: Str) -> (Str, u32) {
   (id[..stem_size], u32(number))
 }
 
+spec fn digits(number: Int) -> [u8] {
+  if number > 0 { decimal(number) } else { [] }
+}
+
+spec fn ten_to(count: Int) -> Int {
+  if count <= 0 { 1 } else { 10 * ten_to(count - 1) }
+}
+
+proof fn first_digit_counts(text: [u8]) {
+  require text.size > 0
+  claim value_of_digits(text, 10)
+    == digit_of(text[0]) * ten_to(text.size - 1) + value_of_digits(text[1..], 10)
+
+  if text.size > 1 {
+    first_digit_counts(text[..text.size - 1])
+    prove text[1..][..text.size - 2] == text[..text.size - 1][1..]
+  }
+}
+
 // The middle has all of the spaces, so the three pieces add up to exactly the name.
 type Pieces { first: Str, middle: Str, last: Str }
 
 fn cut_name(name: Str) -> Pieces {
+  claim name.bytes == result.first.bytes + result.middle.bytes + result.last.bytes
+
   (first, _) = name.cut(' ')
   last = name.cut_last(' ').1 else ""
   Pieces { first, middle: name[first.size..name.size - last.size], last }
@@ -143,10 +208,25 @@ fn cut_name(name: Str) -> Pieces {
 // Saved as the number of entries, each entry after its length, and then the codes. The number and
 // the lengths are in LEB128.
 type Column { entries: List<Text>, codes: List<u32> }
+  claim every code in @codes { code < @entries.size }
+
+spec fn Column.text(self, person: Int) -> [u8] {
+  require 0 <= person < @codes.size
+
+  @entries[@codes[person]].bytes
+}
 
 fn Column.of(texts: [Str]) -> Column {
+  claim result.codes.size == texts.size
+  claim every person, text in texts { result.text(person) == text.bytes }
+
   var dictionary = Map<Text, u32>(), codes = List<u32>()
-  for text in texts {
+  for person, text in texts {
+    invariant every place, entry in dictionary.entry_list() { entry.value == place }
+    invariant codes.size == person and every done, code in codes {
+      code < dictionary.size and dictionary.entry_list()[code].key == texts[done]
+    }
+
     unused = u32(dictionary.size)
     codes.push(dictionary.get_or_insert(text, unused))
   }
@@ -160,21 +240,74 @@ fn Column.entries_with(self, folded_word: Str) -> List<Bool> {
   @entries.map(entry => text_search.fold(entry).contains(folded_word))
 }
 
+spec fn Column.saved(self) -> [u8] { saved_entries(@entries) + series.saved(@codes) }
+
+spec fn saved_entries(entries: [Text]) -> [u8] {
+  leb128.encoding(entries.size) + entries.flat_map(saved_entry)
+}
+
+spec fn saved_entry(entry: Text) -> [u8] { leb128.encoding(entry.size) + entry.bytes }
+
 fn Column.write(self, edit output: List<u8>) {
+  claim output == old output + @saved()
+
   leb128.put(edit output, u64(@entries.size))
-  for entry in @entries { cursor.put_length_prefixed(edit output, entry) }
+  for done, entry in @entries {
+    invariant output
+      == old output + leb128.encoding(@entries.size) + @entries[..done].flat_map(saved_entry)
+
+    cursor.put_length_prefixed(edit output, entry)
+  }
+
   series.write(@codes, edit output)
 }
 
 fn Column.read(edit input: Cursor, size: u32) -> Column fails Damage {
-  var entries = List<Text>()
-  count = input.varint_size() catch _ { fail :truncated }
-  for _ in 0..count {
-    entry = input.length_prefixed() catch _ { fail :truncated }
-    entries.push(entry.utf8() else fail :bad_label)
+  claim if succeeds { result.codes.size == size }
+  claim every sent: Column {
+    if sent.codes.size == size and (old input.rest).starts_with(sent.saved()) {
+      succeeds and result == sent and old input.rest == sent.saved() + input.rest
+    }
   }
 
+  entries = read_entries(edit input)
   codes = series.read(edit input, size)
   if codes.any(code => code >= entries.size) { fail :bad_label }
   Column { entries, codes }
+}
+
+fn read_entries(edit input: Cursor) -> List<Text> fails Damage {
+  claim every sent: List<Text> {
+    if (old input.rest).starts_with(saved_entries(sent)) {
+      succeeds and result == sent and old input.rest == saved_entries(sent) + input.rest
+    }
+  }
+
+  var entries = List<Text>()
+  count = input.varint_size() catch _ { fail :truncated }
+  for done in 0..count {
+    invariant every sent: List<Text> {
+      if (old input.rest).starts_with(saved_entries(sent)) {
+        count == sent.size
+          and entries == sent[..done]
+          and old input.rest
+            == leb128.encoding(count) + sent[..done].flat_map(saved_entry) + input.rest
+      }
+    }
+
+    entries.push(read_entry(edit input))
+  }
+
+  entries
+}
+
+fn read_entry(edit input: Cursor) -> Text fails Damage {
+  claim every sent: Text {
+    if (old input.rest).starts_with(saved_entry(sent)) {
+      succeeds and result == sent and old input.rest == saved_entry(sent) + input.rest
+    }
+  }
+
+  entry = input.length_prefixed() catch _ { fail :truncated }
+  entry.utf8() else fail :bad_label
 }
