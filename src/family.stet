@@ -13,22 +13,60 @@ import printf
 import ./damage { Damage }
 import ./labels { Label, Labels }
 import ./links { Links }
-import ./pedigree { Person }
+import ./pedigree { Person, is_renumbering }
+import ./permutation
 import ./records { Records }
 
 const magic = "KIN"
 const version = 1
 
 pub type Family { pub readonly links: Links, pub readonly labels: Labels }
+  claim @labels.size() == @links.size()
+
+// Whether the family has just these people, with the same ids, names and parents, in some order.
+pub spec fn Family.holds(self, source: Records) -> Bool {
+  any people: List<Person> {
+    is_renumbering(source.pedigree.parents, @links.everyone(), people)
+      and every row, label in source.labels { @labels.spell(people[row], label) }
+  }
+}
+
+// A file that was packed is never refused, and gives back exactly what was put in.
+pub proof fn file_reads_back(source: Records) {
+  claim if Family.of(source) returns sent and sent.encode() returns bytes {
+    if Family.decode(bytes) fails _ { false }
+  }
+
+  claim if Family.of(source) returns sent and sent.encode() returns bytes {
+    if Family.decode(bytes) returns family { family.holds(source) }
+  }
+}
 
 pub fn Family.of(source: Records) -> Family {
+  claim result.holds(source)
+
   (links, people) = Links.of(source.pedigree)
   var rows = List.filled(people.size, u32(0))
-  for row, person in people { rows[person] = u32(row) }
+  for row, person in people {
+    invariant every done in 0..row { rows[people[done]] == done }
+
+    rows[person] = u32(row)
+  }
+
   Family { links, labels: Labels.of(rows.map(row => source.labels[row])) }
 }
 
+spec fn Family.contents(self) -> [u8] {
+  magic.bytes + [u8(version)] + @links.size().le_bytes() + @links.saved() + @labels.saved()
+}
+
+spec fn is_sealed(bytes: [u8]) -> Bool {
+  bytes.size >= 4 and bytes.load_le32(bytes.size - 4) == crc.crc32_of(0, bytes[..bytes.size - 4])
+}
+
 pub fn Family.encode(self) -> List<u8> {
+  claim is_sealed(result) and result[..result.size - 4] == @contents()
+
   var output = copy magic.bytes
   output.push(version)
   output.put_le32(@links.size())
@@ -41,6 +79,18 @@ pub fn Family.encode(self) -> List<u8> {
 // This checks each part by itself. A loop that runs through both forests is left for whatever
 // follows the links to find, by `records.checked`.
 pub fn Family.decode(bytes: [u8]) -> Family fails Damage {
+  claim if succeeds { is_sealed(bytes) }
+  claim every sent: Family {
+    if is_sealed(bytes) and bytes[..bytes.size - 4] == sent.contents() {
+      succeeds and result.links.everyone() == sent.links.everyone() and result.labels == sent.labels
+    }
+  }
+
+  claim terminates
+
+  // The counts behind the permutation's shortcuts are only tested.
+  claim never panics except [permutation.Shortcuts.of, permutation.Shortcuts.slot]
+
   if not bytes.starts_with(magic) { fail :other_format }
   if bytes.size < magic.size + 5 { fail :truncated }
   if bytes[magic.size] != version { fail :other_version }

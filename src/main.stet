@@ -33,8 +33,10 @@ Pack is cli.Cli { out as "-o --out" }
 Invent is cli.Cli
 
 fn pack(table: Path?, out: Path) {
-  // Records that are refused never replace a file.
-  claim before io.save(_, _) { Records.parse returned _ }
+  // Records that are refused never replace a file, and what's saved is those that were accepted.
+  claim before io.save(_, saved) {
+    any Records.parse(_) returned source { saved == Family.of(source).encode() }
+  }
 
   if table is some(path) and io.is_same_file(path, out) {
     fail error.other("--out would overwrite the table")

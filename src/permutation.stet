@@ -30,23 +30,44 @@ pub fn Permutation.of(values: [u32]) -> Permutation {
   with_shortcuts(Packed.of(values)) else panic("the values aren't a permutation")
 }
 
-// Walks each cycle once, and returns none if the values aren't a permutation.
+// Returns none if the values aren't a permutation.
 fn with_shortcuts(take values: Packed) -> Permutation? {
-  spec numbers = (old values).numbers()
-  claim (result is not none) == is_one_to_one(numbers)
+  claim (result is not none) == is_one_to_one(values.numbers())
   claim if result is some(permutation) { permutation.values == values }
+
+  survey = try Survey.of(values)
+  Permutation { shortcuts: Shortcuts.of(values.size, survey.shortcuts), values }
+}
+
+// Walks each cycle once, and returns none if the values aren't a permutation.
+fn Survey.of(values: Packed) -> Survey? {
+  spec numbers = values.numbers()
+  claim (result is not none) == is_one_to_one(numbers)
+  claim never panics
+  claim terminates
 
   var survey = Survey { size: values.size }
 
   // One walk would wait for memory at every step. So the cycles are cut at their anchors, and all
   // the pieces are walked side by side. The reads have a loop to themselves, so that they overlap.
+  var walks = List<Walk>()
   anchors = u32(Int(values.size).ceil_div(anchor_spacing))
-  var walks = List.filled_by(anchors, anchor => Walk.new(u32(anchor * anchor_spacing)))
+  for anchor in u32(0)..anchors {
+    invariant walks.size == anchor and every place, walk in walks {
+      walk.start == place * anchor_spacing and walk.index == walk.start
+    }
+
+    walks.push(Walk.new(anchor * anchor_spacing))
+  }
+
   while not walks.is_empty() {
     // Each walk ends at an anchor of its own, so they're all reached in the end.
     invariant walks.size == anchors_left(survey.reached, anchors)
     invariant survey.is_sound(numbers) and are_apart(walks, 0, numbers, survey.reached)
+    invariant every walk in walks { walk.index < numbers.size }
+    decreases survey.unreached()
 
+    spec unreached = survey.unreached()
     spec before = walks
     for place, edit walk in walks {
       invariant every other in 0..walks.size {
@@ -62,6 +83,8 @@ fn with_shortcuts(take values: Packed) -> Permutation? {
     for place in reverse 0..walks.size {
       invariant place <= walks.size and walks.size == anchors_left(survey.reached, anchors)
       invariant survey.is_sound(numbers) and are_apart(walks, place, numbers, survey.reached)
+      invariant every other in place..walks.size { walks[other].index < numbers.size }
+      invariant survey.unreached() == unreached - (before.size - place)
 
       spec was_reached = survey.reached
       spec earlier = walks
@@ -74,45 +97,43 @@ fn with_shortcuts(take values: Packed) -> Permutation? {
 
   // That leaves the cycles that have no anchor.
   for start in u32(0)..values.size {
-    invariant survey.is_sound(numbers)
-    invariant every index in 0..numbers.size {
-      if index < start or index % anchor_spacing == 0 { survey.reached.has(index) }
-    }
+    invariant survey.is_sound(numbers) and survey.has_passed(start)
+    invariant survey.has_whole_cycles(numbers)
 
-    invariant if is_one_to_one(numbers) {
-      every index, value in numbers {
-        if survey.reached.has(value) { survey.reached.has(index) }
-      }
-    }
-
-    if survey.reached.has(start) { continue }
-    var walk = Walk.new(start)
-    loop {
-      invariant survey.is_sound(numbers) and walk.start == start and walk.index < numbers.size
-      invariant every index in 0..numbers.size {
-        if index < start or index % anchor_spacing == 0 { survey.reached.has(index) }
-      }
-
-      invariant walk.index == start or survey.reached.has(walk.index)
-      invariant if is_one_to_one(numbers) {
-        every index, value in numbers {
-          if survey.reached.has(value) {
-            index != walk.index and (index == start or survey.reached.has(index))
-          }
-        }
-      }
-
-      walk.index = values.get(walk.index)
-      if try survey.arrive(edit walk) { break }
-    }
+    if not survey.reached.has(start) and not survey.walk_cycle(values, start) { return none }
   }
 
   proof onto_is_one_to_one(numbers)
-  Permutation { shortcuts: Shortcuts.of(values.size, survey.shortcuts), values }
+  survey
+}
+
+// Returns whether the values lead back to `start` without a repeat.
+fn Survey.walk_cycle(edit self, values: Packed, start: u32) -> Bool {
+  spec numbers = values.numbers()
+  require start < values.size and @size == values.size
+  proved require @is_sound(numbers) and @has_passed(start) and not @reached.has(start)
+  claim if result { @is_sound(numbers) and @has_passed(start + 1) }
+  claim if is_one_to_one(numbers) and (old self).has_whole_cycles(numbers) {
+    result and @has_whole_cycles(numbers)
+  }
+
+  var walk = Walk.new(start)
+  loop {
+    invariant @size == values.size and walk.index < @size
+    invariant @is_sound(numbers) and @has_passed(start) and walk.start == start
+    invariant walk.index == start or @reached.has(walk.index)
+    invariant if (old self).has_whole_cycles(numbers) { @is_partway(numbers, walk) }
+    decreases @unreached()
+
+    walk.index = values.get(walk.index)
+    is_last = @arrive(edit walk) else return false
+    if is_last { return true }
+  }
 }
 
 // `previous` is where the walk's next shortcut will lead back to.
-type Walk { start: u32, index: u32, previous: u32, steps: u32 = 0 }
+type Walk { start: u32, index: u32, previous: u32, steps: Steps = 0 }
+type Steps = Int where 0 <= it < shortcut_spacing
 
 fn Walk.new(start: u32) -> Walk { Walk { start, index: start, previous: start } }
 
@@ -121,11 +142,19 @@ type Survey { size: u32, reached: BitSet = BitSet.new(), shortcuts: List<Shortcu
 // Records a walk's step, and returns whether it was the last. Returns none if the step leads out of
 // range, or to an index that another step led to.
 fn Survey.arrive(edit self, edit walk: Walk) -> Bool? {
+  claim if result is not none { @unreached() == (old self).unreached() - 1 }
+
   if walk.index >= @size or not @reached.add(walk.index) { return none }
 
-  walk.steps += 1
+  proof count_differs_at(
+    range_list(0, @size),
+    walk.index,
+    index => not @reached.has(index),
+    index => not (old @reached).has(index),
+  )
+  walk.steps = (walk.steps + 1) % shortcut_spacing
   is_last = walk.index == walk.start or walk.index % anchor_spacing == 0
-  if (is_last or walk.steps % shortcut_spacing == 0) and walk.index != walk.previous {
+  if (is_last or walk.steps == 0) and walk.index != walk.previous {
     @shortcuts.push(Shortcut { from: walk.index, to: walk.previous })
     walk.previous = walk.index
   }

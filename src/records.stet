@@ -40,6 +40,17 @@ Problem is Shown {
 
 // Like `Pedigree.of`, but its failure names the people.
 pub fn checked(take parents: List<Parents>, label: fn(Person) -> Label) -> Pedigree fails Problem {
+  claim if succeeds { result.parents == old parents }
+
+  // A refusal names the people of the flaw that was found, in its order.
+  claim if fails problem {
+    Pedigree.of(old parents) fails flaw and match flaw {
+      :own_ancestor(chain) =>
+        problem is :own_ancestor(named) and named == chain.map(person => label(person))
+      :father_and_mother(person) => problem is :father_and_mother(named) and named == label(person)
+    }
+  }
+
   Pedigree.of(parents) catch flaw {
     match flaw {
       :own_ancestor(chain) => fail :own_ancestor(chain.map(person => label(person)))

@@ -7,6 +7,32 @@ spec fn Survey.is_sound(self, numbers: [u32]) -> Bool {
   }
 }
 
+spec fn Survey.unreached(self) -> Int {
+  range_list(0, @size).count(index => not @reached.has(index))
+}
+
+// Whether every anchor has been reached, and every index before `end`.
+spec fn Survey.has_passed(self, end: Int) -> Bool {
+  every index in 0..@size {
+    if index < end or index % anchor_spacing == 0 { @reached.has(index) }
+  }
+}
+
+spec fn Survey.has_whole_cycles(self, numbers: [u32]) -> Bool {
+  not is_one_to_one(numbers) or every index, value in numbers {
+    if @reached.has(value) { @reached.has(index) }
+  }
+}
+
+// The same, but for the one cycle that this walk is on.
+spec fn Survey.is_partway(self, numbers: [u32], walk: Walk) -> Bool {
+  not is_one_to_one(numbers) or every index, value in numbers {
+    if @reached.has(value) {
+      index != walk.index and (index == walk.start or @reached.has(index))
+    }
+  }
+}
+
 // Where a walk will arrive next. The first `moved` walks have already read that.
 spec fn heading(walks: [Walk], moved: Int, numbers: [u32], place: Int) -> u32 {
   require 0 <= place < walks.size
