@@ -1,6 +1,8 @@
 // The search upward from one person, through both forests.
 import ./links { Links }
-import ./pedigree { Parents, Person, Side }
+import ./pedigree { Parents, Person, Side, is_chain }
+
+part proofs/ancestry
 
 pub data Ancestor {
   distance: Size,  // the links in the shortest chain that leads here
@@ -10,21 +12,74 @@ pub data Ancestor {
 
 // A person and all of their ancestors, nearest first. The person counts as their own ancestor at
 // distance 0, so that a direct line is found like any other.
-pub type Ancestry { pub readonly person: Person, pub readonly ancestors: Map<Person, Ancestor> }
+pub type Ancestry {
+  pub readonly person: Person,
+  pub readonly ancestors: Map<Person, Ancestor>,
+  pub readonly family: ProofOnly<List<Parents>>,  // everyone's parents, whether reached or not
+}
+  claim is_recorded(@family, @person, @ancestors) and is_linked(@person, @ancestors)
+  claim every child, _ in @ancestors {
+    is_followed(@ancestors, child, :father) and is_followed(@ancestors, child, :mother)
+  }
+  claim lists_children_once(@ancestors)
+
+pub spec fn Ancestry.distance(self, member: Person) -> Int? { @ancestors.get(member)?.distance }
+
+// Whether the search lists `child` among those through whom it reaches `parent` soonest.
+pub spec fn Ancestry.has_link(self, child: Person, parent: Person) -> Bool {
+  @ancestors.get(parent) is some(ancestor) and ancestor.children.has(child)
+}
+
+// Whether the chain leads from the person to `top`, in just as many links as the search found.
+pub spec fn Ancestry.is_shortest(self, chain: [Person], top: Person) -> Bool {
+  is_chain(@family, chain, @person, top) and @distance(top) == chain.size - 1
+}
+
+// Whoever a chain of parents leads to is found, and at no greater distance than that chain's.
+pub proof fn no_ancestor_is_missed(ancestry: Ancestry, chain: [Person], top: Person) {
+  require is_chain(ancestry.family, chain, ancestry.person, top)
+  claim ancestry.distance(top) is some(distance) and distance <= chain.size - 1
+
+  // If the chain is a shortest one, the search has kept each of its links.
+  claim if ancestry.is_shortest(chain, top) {
+    every step in 1..chain.size { ancestry.has_link(chain[step - 1], chain[step]) }
+  }
+
+  if chain.size > 1 {
+    no_ancestor_is_missed(ancestry, chain[..chain.size - 1], chain[chain.size - 2])
+  }
+}
+
+// Whoever is found is a real ancestor, since this chain of known parents leads to them.
+pub spec fn Ancestry.shortest_chain(self, top: Person) -> [Person] {
+  require @ancestors.has(top)
+  decreases @ancestors[top].distance
+  claim @is_shortest(result, top)
+
+  if top == @person { [top] } else { @shortest_chain(@ancestors[top].children[0]) + [top] }
+}
 
 // This is a breadth-first search, which reads only the bits of the people that it reaches.
 pub fn Ancestry.of(links: Links, person: Person) -> Ancestry {
-  claim result.person == person and is_linked(person, result.ancestors)
+  spec family = links.everyone()
+  claim result.person == person and result.family == family
 
   var ancestors = Map<Person, Ancestor>(), queue = Deque<Person>()
   ancestors[person] = Ancestor { distance: 0, parents: links.parents(person) }
   queue.push_back(person)
   while queue.pop_front() is some(child) {
-    invariant is_linked(person, ancestors)
+    invariant is_recorded(family, person, ancestors) and is_linked(person, ancestors)
+    invariant lists_children_once(ancestors) and is_frontier(queue.items(), ancestors)
+    invariant every member, _ in ancestors {
+      queue.items().has(member) or is_done(ancestors, member)
+    }
 
-    for side in Side.all {
-      invariant is_linked(person, ancestors)
+    for turn, side in Side.all {
+      invariant is_recorded(family, person, ancestors) and is_linked(person, ancestors)
+      invariant lists_children_once(ancestors) and is_frontier(queue.items(), ancestors)
+      invariant is_visiting(child, turn, queue.items(), ancestors)
 
+      spec (before, waiting) = (ancestors, queue.items())
       below = ancestors.get(child) else panic("whoever is queued was added first")
       parent = below.parents.on(side) else continue
       distance = below.distance + 1
@@ -34,10 +89,41 @@ pub fn Ancestry.of(links: Links, person: Person) -> Ancestry {
         ancestors[parent] = Ancestor { distance, parents: links.parents(parent), children: [child] }
         queue.push_back(parent)
       }
+
+      proof step_keeps_links(person, child, turn, parent, waiting, before, ancestors)
+      proof step_keeps_queue(child, turn, parent, waiting, queue.items(), before, ancestors)
     }
   }
 
-  Ancestry { person, ancestors }
+  Ancestry { person, ancestors, family: proof_only(family) }
+}
+
+// The person is at distance 0, and everyone who was reached has the parents that are on record.
+spec fn is_recorded(family: [Parents], person: Person, ancestors: Map<Person, Ancestor>) -> Bool {
+  ancestors.get(person)?.distance == 0
+    and every member, ancestor in ancestors { family.get(member) == ancestor.parents }
+}
+
+// A known parent on this side is at most one link farther than the child, and lists them if so.
+spec fn is_followed(ancestors: Map<Person, Ancestor>, child: Person, side: Side) -> Bool {
+  if ancestors.get(child) is some(below) and below.parents.on(side) is some(parent) {
+    ancestors.get(parent) is some(above)
+      and (above.distance <= below.distance
+        or (above.distance == below.distance + 1 and above.children.has(child)))
+  }
+}
+
+// Only a forged file can give a child one person as both parents, and so have it listed twice.
+spec fn lists_children_once(ancestors: Map<Person, Ancestor>) -> Bool {
+  every _, ancestor in ancestors {
+    every at, child in ancestor.children {
+      every earlier in 0..at {
+        if ancestor.children[earlier] == child {
+          ancestors.get(child) is some(below) and below.parents.father == below.parents.mother
+        }
+      }
+    }
+  }
 }
 
 // Everyone but the person is there as the known parent of someone who's one link nearer.
