@@ -2,7 +2,7 @@
 import ./links { Links }
 import ./pedigree { Parents, Person, Side, is_chain }
 
-part proofs/ancestry
+part proofs/ancestry, proofs/chains
 
 pub data Ancestor {
   distance: Size,  // the links in the shortest chain that leads here
@@ -160,19 +160,93 @@ fn place_of(parent: Person, places: Map<Person, u32>) -> u32 {
 // A detour starts and ends at people who are in earlier chains. Together they have each link of
 // every shortest chain once, where a list of whole chains could double with each generation.
 pub fn Ancestry.chains_to(self, top: Person) -> List<List<Person>> {
+  require @ancestors.has(top)
+  claim result.size > 0 and @is_shortest(result[0], top)
+  claim every at in 1..result.size { @is_detour(result[at], result[..at]) }
+  claim every chain: List<Person> {
+    if @is_shortest(chain, top) {
+      every step in 1..chain.size { shows(result, chain[step - 1], chain[step]) }
+    }
+  }
+
   var chains = List<List<Person>>(), seen = Set<Person>()
   var starts: List<List<Person>> = [[top]]
   while starts.pop() is some(start) {
-    var chain = start
-    while chain.last() is some(lowest) and seen.add(lowest) and lowest != @person {
-      children = @get(lowest).children
-      chain.push(children[0])
-      for other in reverse children[1..] { starts.push([lowest, other]) }
-    }
+    invariant @is_traced(top, chains, seen, starts)
 
+    spec (branch, was_seen, earlier) = (start, seen, starts)
+    var chain = start
+    @descend(edit chain, edit seen, edit starts)
+    proof descent_is_traced(self, top, chains, branch, chain, was_seen, seen, earlier, starts)
     chain.reverse()
     chains.push(chain)
   }
 
+  prove every chain: List<Person> {
+    if @is_shortest(chain, top) {
+      every step in 1..chain.size { shows(chains, chain[step - 1], chain[step]) }
+    }
+  } by {
+    chain_is_shown(self, chains, seen, chain, top)
+  }
+
   chains
+}
+
+// Extends a chain downward to the person, or to someone who has been seen. Each other way down that
+// it passes is added to `starts`.
+fn Ancestry.descend(
+  self,
+  edit chain: List<Person>,
+  edit seen: Set<Person>,
+  edit starts: List<List<Person>>,
+) {
+  proved require @is_descent(chain)
+  claim @has_descended(old chain, chain, old seen, seen, old starts, starts)
+  claim every member in chain[old chain.size - 1..] { seen.has(member) }
+  claim chain.last() is some(lowest) and (lowest == @person or (old seen).has(lowest))
+
+  while chain.last() is some(lowest) and seen.add(lowest) and lowest != @person {
+    invariant @has_descended(old chain, chain, old seen, seen, old starts, starts)
+    invariant every at in old chain.size - 1..chain.size - 1 { seen.has(chain[at]) }
+    invariant every member in seen {
+      (old seen).has(member) or @is_above(member, chain[chain.size - 1])
+    }
+
+    spec (upper, earlier) = (chain, starts)
+    children = @get(lowest).children
+    chain.push(children[0])
+    for at in reverse 1..children.size {
+      invariant every start in earlier { starts.has(start) }
+      invariant every later in at..children.size { starts.has([lowest, children[later]]) }
+      invariant every start in starts {
+        earlier.has(start) or (@is_branch(start) and start[0] == lowest)
+      }
+
+      starts.push([lowest, children[at]])
+    }
+
+    proof descent_grows(self, upper, children[0])
+  }
+}
+
+// Whether the chain leaves the earlier ones and joins them again, by parents who are each one link
+// farther from the person. So it's just as long as the part that it replaces.
+spec fn Ancestry.is_detour(self, chain: [Person], earlier: [List<Person>]) -> Bool {
+  chain.size >= 2
+    and mentions(earlier, chain[0])
+    and mentions(earlier, chain[chain.size - 1])
+    and every step in 1..chain.size { @has_link(chain[step - 1], chain[step]) }
+}
+
+spec fn mentions(chains: [List<Person>], member: Person) -> Bool {
+  any chain in chains { chain.has(member) }
+}
+
+spec fn shows(chains: [List<Person>], child: Person, parent: Person) -> Bool {
+  any chain in chains { has_step(chain, child, parent) }
+}
+
+spec fn has_step(chain: [Person], from: Person, to: Person) -> Bool {
+  any step in 1..chain.size { chain[step - 1] == from and chain[step] == to }
 }
