@@ -35,6 +35,13 @@ pub spec fn Ancestry.is_shortest(self, chain: [Person], top: Person) -> Bool {
   is_chain(@family, chain, @person, top) and @distance(top) == chain.size - 1
 }
 
+// Whether nobody here has one person as both of their parents.
+pub spec fn Ancestry.has_distinct_parents(self) -> Bool {
+  every _, ancestor in @ancestors {
+    ancestor.parents.father is none or ancestor.parents.father != ancestor.parents.mother
+  }
+}
+
 // Whoever a chain of parents leads to is found, and at no greater distance than that chain's.
 pub proof fn no_ancestor_is_missed(ancestry: Ancestry, chain: [Person], top: Person) {
   require is_chain(ancestry.family, chain, ancestry.person, top)
@@ -143,6 +150,10 @@ pub fn Ancestry.get(self, member: Person) -> read Ancestor {
 
 // Returns everyone's parents, with people numbered by their place in `ancestors`.
 pub fn Ancestry.renumbered(self) -> List<Parents> {
+  claim if every parents in result { parents.father is none or parents.father != parents.mother } {
+    @has_distinct_parents()
+  }
+
   var places = Map<Person, u32>()
   for place, member in @ancestors.keys() { places[member] = u32(place) }
 

@@ -41,6 +41,12 @@ pub fn relation_between(family: Family, first: Person, second: Person) -> Text {
 
 // Our own files have no loops, but this one may have been written by something else.
 fn checked_ancestry(family: Family, person: Person) -> Ancestry {
+  claim if succeeds {
+    result.person == person and result.family == family.links.everyone()
+  }
+
+  claim if succeeds { result.has_distinct_parents() }
+
   ancestry = Ancestry.of(family.links, person)
   people = ancestry.ancestors.keys()
   _ = records.checked(ancestry.renumbered(), place => family.labels.get(people[place]))

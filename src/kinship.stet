@@ -26,7 +26,7 @@ pub fn Kinship.of(first: Size, second: Size) -> Kinship {
 }
 
 // The lengths of the two chains that each word stands for.
-spec fn means(kinship: Kinship, first: Int, second: Int) -> Bool {
+pub spec fn means(kinship: Kinship, first: Int, second: Int) -> Bool {
   match kinship {
     :same_person => first == 0 and second == 0
     :ancestor(generations) => generations > 0 and first == 0 and second == generations

@@ -71,6 +71,7 @@ pub type Pedigree { pub readonly parents: List<Parents>, generations: List<u32> 
   claim @generations.size == @parents.size
   claim every child, links in @parents { is_after(links, @generations[child], @generations) }
   claim every person: Person { not is_father_and_mother(@parents, person) }
+  claim every links in @parents { links.father is none or links.father != links.mother }
 
 // Every parent has to be in the list.
 pub fn Pedigree.of(take parents: List<Parents>) -> Pedigree fails Flaw {
@@ -81,6 +82,10 @@ pub fn Pedigree.of(take parents: List<Parents>) -> Pedigree fails Flaw {
 
   generations = number_generations(parents)
   if father_and_mother(parents) is some(person) { fail :father_and_mother(person) }
+  prove every links in parents {
+    if links.father is some(father) { not is_father_and_mother(parents, father) }
+  }
+
   Pedigree { parents, generations }
 }
 

@@ -1,7 +1,7 @@
 // Where two people's ancestries meet.
 import ./ancestry { Ancestry }
-import ./kinship { Blood, Kinship }
-import ./pedigree { Parents, Person, is_chain }
+import ./kinship { Blood, Kinship, means }
+import ./pedigree { Parents, Person, is_chain, is_parent }
 
 part proofs/relation
 
@@ -32,6 +32,8 @@ pub fn nearest(first: Ancestry, second: Ancestry) -> List<Person> {
   claim every person: Person {
     if separation(first, second, person) is not none { result.size > 0 }
   }
+
+  claim result.all_distinct(person => person)
 
   candidates = first.ancestors.keys()
   least = candidates.filter_map(person => links_through(first, second, person)).min() else return []
@@ -103,27 +105,252 @@ spec fn is_nearest(first: Ancestry, second: Ancestry, person: Person) -> Bool {
 
 // Returns every line through the nearest shared ancestors, with the direct and full ones first.
 pub fn lines(first: Ancestry, second: Ancestry) -> List<Line> {
+  proved require are_comparable(first, second)
+  claim every line in result { line.is_true(first, second) }
+  claim every person: Person {
+    if is_nearest(first, second, person) { explain_all(result, first, second, person) }
+  }
+
+  // None is repeated, which would make plain cousins "double" ones.
+  claim result.all_distinct(line => line.key())
+
   var found = List<Line>()
-  for ancestor in nearest(first, second) {
-    kinship = Kinship.of(first.get(ancestor).distance, second.get(ancestor).distance)
-    if ancestor == first.person or ancestor == second.person {
-      found.push(Line { kinship, ancestors: [ancestor], fork: none })
+  ancestors = nearest(first, second)
+  for done, ancestor in ancestors {
+    invariant every line in found {
+      line.is_true(first, second) and ancestors[..done].has(line.head(first, second))
     }
 
-    for one in first.get(ancestor).children {
-      for other in second.get(ancestor).children {
-        ancestors = shared_parents(first.get(one).parents, second.get(other).parents)
-        if ancestors[0] != ancestor { continue }  // A couple's line is added for the father.
+    invariant every person in ancestors[..done] { has_lines_of(found, first, second, person) }
+    invariant found.all_distinct(line => line.key())
 
-        blood = Blood.of(first.get(one).parents, second.get(other).parents)
-        found.push(Line { kinship, ancestors, fork: Fork { first: one, second: other, blood } })
-      }
+    spec earlier = found
+    found.append(lines_of(first, second, ancestor))
+    prove every person in ancestors[..=done] { has_lines_of(found, first, second, person) } by {
+      lines_are_kept(earlier, found, first, second, person)
+      lines_are_kept(found[earlier.size..], found, first, second, person)
     }
   }
 
-  found.sorted_by(line => line.fork is some(fork) and fork.blood != :full)
+  spec unsorted = found
+  sorted = found.sorted_by(line => line.fork is some(fork) and fork.blood != :full)
+  prove every person in ancestors { has_lines_of(sorted, first, second, person) } by {
+    lines_are_kept(unsorted, sorted, first, second, person)
+  }
+
+  prove every person: Person {
+    if is_nearest(first, second, person) { explain_all(sorted, first, second, person) }
+  } by {
+    mothers_are_explained(sorted, first, second, person)
+  }
+
+  sorted
+}
+
+// The cousinship that's told is the one that the line's two chains show. Each chain is shown with
+// one more link, from a sibling to the shared ancestors, unless the line is direct.
+pub proof fn kinship_is_what_the_chains_show(first: Ancestry, second: Ancestry, line: Line) {
+  require line.is_true(first, second)
+  claim if line.fork is some(fork)
+      and first.chains_to(fork.first) returns ones
+      and second.chains_to(fork.second) returns others {
+    means(line.kinship, ones[0].size, others[0].size) and every top in line.ancestors {
+      Meeting { one: ones[0] + [top], other: others[0] + [top], top }.is_closest(first, second)
+    }
+  }
+
+  claim if line.ancestors == [first.person] and second.chains_to(first.person) returns chains {
+    means(line.kinship, 0, chains[0].size - 1)
+  }
+
+  claim if line.ancestors == [second.person] and first.chains_to(second.person) returns chains {
+    means(line.kinship, chains[0].size - 1, 0)
+  }
+
+  prove is_nearest(first, second, line.ancestors[0])
+  prove every meeting: Meeting {
+    if is_nearest(first, second, meeting.top)
+        and first.is_shortest(meeting.one, meeting.top)
+        and second.is_shortest(meeting.other, meeting.top) {
+      meeting.is_closest(first, second)
+    }
+  } by {
+    closest_is_nearest(first, second, meeting)
+  }
+}
+
+// However two people are most closely joined, a line goes that way.
+pub proof fn no_close_line_is_left_out(first: Ancestry, second: Ancestry, meeting: Meeting) {
+  require are_comparable(first, second), meeting.is_closest(first, second)
+  claim if lines(first, second) returns shown {
+    any line in shown {
+      line.ancestors.has(meeting.top)
+        and if meeting.one.size > 1 and meeting.other.size > 1 {
+          line.forks_at(meeting.one[meeting.one.size - 2], meeting.other[meeting.other.size - 2])
+        }
+    }
+  }
+
+  closest_is_nearest(first, second, meeting)
+  ancestry.no_ancestor_is_missed(first, meeting.one, meeting.top)
+  ancestry.no_ancestor_is_missed(second, meeting.other, meeting.top)
+  if meeting.one.size > 1 and meeting.other.size > 1 {
+    prove is_top(
+      first,
+      second,
+      meeting.one[meeting.one.size - 2],
+      meeting.other[meeting.other.size - 2],
+      meeting.top,
+    )
+  }
+}
+
+// Returns the lines that this ancestor heads. A couple's line is headed by the father.
+fn lines_of(first: Ancestry, second: Ancestry, ancestor: Person) -> List<Line> {
+  proved require are_comparable(first, second) and is_nearest(first, second, ancestor)
+  claim are_lines_of(result, first, second, ancestor)
+    and has_lines_of(result, first, second, ancestor)
+
+  kinship = Kinship.of(first.get(ancestor).distance, second.get(ancestor).distance)
+  if ancestor == first.person or ancestor == second.person {
+    return [Line { kinship, ancestors: [ancestor], fork: none }]
+  }
+
+  var found = List<Line>()
+  ones = first.get(ancestor).children
+  others = second.get(ancestor).children
+  prove ones.all_distinct(one => one) and others.all_distinct(other => other)
+  for row, one in ones {
+    invariant are_lines_of(found, first, second, ancestor)
+    invariant has_pairs_before(found, first, second, ancestor, ones, others, row, 0)
+
+    for column, other in others {
+      invariant are_lines_of(found, first, second, ancestor)
+      invariant has_pairs_before(found, first, second, ancestor, ones, others, row, column)
+
+      spec earlier = found
+      line = side_line(first, second, one, other, kinship, proof_only(ancestor))
+      if line.ancestors[0] == ancestor { found.push(line) }
+      proof pair_is_added(earlier, found, first, second, ancestor, ones, others, row, column)
+    }
+  }
+
+  found
+}
+
+// Returns the line through two children of a nearest ancestor.
+fn side_line(
+  first: Ancestry,
+  second: Ancestry,
+  one: Person,
+  other: Person,
+  kinship: Kinship,
+  ancestor: ProofOnly<Person>,
+) -> Line {
+  proved require first.family == second.family and is_top(first, second, one, other, ancestor)
+  proved require is_named(kinship, first, second, ancestor)
+  claim result.is_true(first, second) and result.forks_at(one, other)
+  claim result.ancestors[0] == result.head(first, second)
+
+  ancestors = shared_parents(first.get(one).parents, second.get(other).parents)
+  blood = Blood.of(first.get(one).parents, second.get(other).parents)
+  prove every spouse in ancestors {
+    is_top(first, second, one, other, spouse) and is_named(kinship, first, second, spouse)
+  } by {
+    spouse_is_as_near(first, second, one, other, ancestor, spouse)
+  }
+
+  proof spouse_is_as_near(first, second, one, other, ancestor, ancestor)
+  Line { kinship, ancestors, fork: Fork { first: one, second: other, blood } }
 }
 
 fn shared_parents(one: Parents, other: Parents) -> List<Person> {
+  claim every person: Person {
+    result.has(person) == (one.has(person) and other.has(person))
+  }
+
+  claim if result.size > 0 {
+    result[0]
+      == if one.father is some(father) and other.has(father) { one.father } else { one.mother }
+  }
+
   one.known().filter(parent => other.has(parent))
+}
+
+// Both searches are of one family, and passed the check for a forged file.
+spec fn are_comparable(first: Ancestry, second: Ancestry) -> Bool {
+  first.family == second.family and first.has_distinct_parents() and second.has_distinct_parents()
+}
+
+// Whether all that the line says is so.
+spec fn Line.is_true(self, first: Ancestry, second: Ancestry) -> Bool {
+  @ancestors.size > 0
+    and (every ancestor in @ancestors {
+      is_nearest(first, second, ancestor) and is_named(@kinship, first, second, ancestor)
+    })
+    and if @fork is some(fork) {
+      fork.is_below(@ancestors, first, second)
+    } else {
+      @ancestors == [first.person] or @ancestors == [second.person]
+    }
+}
+
+// Whether these are two siblings on shortest chains, whose shared parents are just the ancestors.
+spec fn Fork.is_below(self, ancestors: [Person], first: Ancestry, second: Ancestry) -> Bool {
+  @first != @second
+    and first.family.get(@first) is some(one)
+    and second.family.get(@second) is some(other)
+    and @blood == Blood.of(one, other)
+    and (every ancestor in ancestors { is_top(first, second, @first, @second, ancestor) })
+    and every person: Person {
+      ancestors.has(person)
+        == (is_parent(first.family, @first, person) and is_parent(second.family, @second, person))
+    }
+}
+
+spec fn is_named(kinship: Kinship, first: Ancestry, second: Ancestry, ancestor: Person) -> Bool {
+  first.distance(ancestor) is some(up)
+    and second.distance(ancestor) is some(down)
+    and means(kinship, up, down)
+}
+
+// Whether this is a nearest ancestor, whom shortest chains reach through `one` and `other`.
+spec fn is_top(
+  first: Ancestry,
+  second: Ancestry,
+  one: Person,
+  other: Person,
+  ancestor: Person,
+) -> Bool {
+  is_nearest(first, second, ancestor)
+    and first.has_link(one, ancestor)
+    and second.has_link(other, ancestor)
+}
+
+// Whether there's a line for each way in which this ancestor joins the two people.
+spec fn explain_all(found: [Line], first: Ancestry, second: Ancestry, ancestor: Person) -> Bool {
+  if ancestor == first.person or ancestor == second.person {
+    return any line in found { line.fork is none and line.ancestors == [ancestor] }
+  }
+
+  every one: Person {
+    every other: Person {
+      if is_top(first, second, one, other, ancestor) {
+        any line in found { line.forks_at(one, other) and line.ancestors.has(ancestor) }
+      }
+    }
+  }
+}
+
+spec fn Line.forks_at(self, one: Person, other: Person) -> Bool {
+  @fork is some(fork) and fork.first == one and fork.second == other
+}
+
+// A line is told from the others by its pair of siblings, or by its ancestor if it's direct.
+spec fn Line.key(self) -> (Person?, Person?) {
+  if @fork is some(fork) {
+    (some(fork.first), some(fork.second))
+  } else {
+    (@ancestors.first(), none)
+  }
 }
