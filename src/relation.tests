@@ -9,24 +9,6 @@ test "two people whose parents are all unknown aren't related" {
   expect lines_between([Parents {}, Parents {}], 0, 1).is_empty()
 }
 
-// The model: of all pairs of chains that end at the same person, those with the fewest links.
-fn closest_meetings(
-  parents: [Parents],
-  first: Person,
-  second: Person,
-) -> List<(List<Person>, List<Person>)> {
-  var meetings = List<(List<Person>, List<Person>)>()
-  others = samples.all_chains(parents, second)
-  for one in samples.all_chains(parents, first) {
-    for other in others {
-      if one.last() == other.last() { meetings.push((one, other)) }
-    }
-  }
-
-  fewest = meetings.map(((one, other)) => one.size + other.size).min()
-  meetings.filter(((one, other)) => one.size + other.size == fewest)
-}
-
 // A shared ancestor, and the child of theirs on each person's side unless it's a direct line.
 type Top { ancestor: Person, first: Person?, second: Person?, kinship: Kinship }
 
@@ -36,7 +18,7 @@ test "every pair in a tangled family has just the lines that the model finds" (s
   for first in ancestries {
     for second in ancestries {
       var expected = List<Top>()
-      for (one, other) in closest_meetings(parents, first.person, second.person) {
+      for (one, other) in samples.closest_meetings(parents, first.person, second.person) {
         is_direct = one.size == 1 or other.size == 1
         expected.push_unique(Top {
           ancestor: one[one.size - 1],

@@ -33,6 +33,24 @@ pub fn all_chains(parents: [Parents], person: Person) -> List<List<Person>> {
   chains
 }
 
+// The model: of all pairs of chains that end at the same person, those with the fewest links.
+pub fn closest_meetings(
+  parents: [Parents],
+  first: Person,
+  second: Person,
+) -> List<(List<Person>, List<Person>)> {
+  var meetings = List<(List<Person>, List<Person>)>()
+  others = all_chains(parents, second)
+  for one in all_chains(parents, first) {
+    for other in others {
+      if one.last() == other.last() { meetings.push((one, other)) }
+    }
+  }
+
+  fewest = meetings.map(((one, other)) => one.size + other.size).min()
+  meetings.filter(((one, other)) => one.size + other.size == fewest)
+}
+
 // Returns a family's links, and its plain parents under the numbers that the links gave them.
 pub fn linked(plain: [Parents]) -> (Links, List<Parents>) {
   (links, people) = Links.of(Pedigree.of(plain))
