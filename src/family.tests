@@ -1,4 +1,6 @@
+import random
 import ./explain
+import ./samples
 
 const small = "id,name,father,mother\nI01,Elias Abi Nader,,\nI02,\"Maya, Jr\",I01,n\nn,نادية,,\n"
 
@@ -30,6 +32,43 @@ test "the layout, worked by hand" {
 test "a table comes back from its file" {
   table = each(small, "id,name,father,mother\n")
   expect Family.decode(Family.of(Records.parse(table)).encode()).to_csv() == table
+}
+
+const awkward: List<Text> = [
+  "", "0", "07", ",", ";", "|", "\t", "\"", "\n", "\r\n", " ", "=", "é", "ن",
+]
+
+// The brackets keep any spaces inside the cell, where they aren't dropped.
+fn awkward_text(edit rng: random.Rng) -> Text {
+  "<{List.filled_by(rng.below(4), _ => awkward[rng.below(awkward.size)]).join("")}>"
+}
+
+test "a tangled family comes back from its file, whatever its ids and names hold" (seed: u32) {
+  var rng = random.new(seed)
+  plain = samples.tangled(seed, rng.below(300))
+  ids = List.filled_by(plain.size, person => "{awkward_text(edit rng)}{person}")
+  var rows = List<List<Text>>(), table = "id,name,father,mother\n"
+  for person, parents in plain {
+    father = parents.father.map(known => ids[known]) else ""
+    mother = parents.mother.map(known => ids[known]) else ""
+    cells: List<Text> = [ids[person], awkward_text(edit rng), father, mother]
+    table.add(cells.map(cell => `"` + cell.replace(`"`, `""`) + `"`).join(",") + "\n")
+    rows.push(cells)
+  }
+
+  unpacked = Family.decode(Family.of(Records.parse(table)).encode()).to_csv()
+  var reader = csv.named_reader(unpacked, ','), found = List<List<Text>>()
+  while reader.next() {
+    found.push(List.filled_by(4, column => "{reader.row[column]}"))
+  }
+
+  expect found.sorted() == rows.sorted()
+}
+
+test "an id wins over a name" {
+  family = Family.of(Records.parse("id,name,father,mother\nx,Maya,,\nMaya,Rima,,\n"))
+  expect family.name([family.identify("Maya")]) == "Rima [Maya]"
+  expect family.name([family.identify("maya")]) == "Maya [x]"
 }
 
 test "a file that has any bit flipped, or is cut short anywhere, is refused" {
@@ -68,4 +107,22 @@ test "a forged file whose two forests make a loop is refused" {
   family = Family.decode(resealed(bytes))
   expect family.to_csv() fails :own_ancestor(_)
   expect explain.relation_between(family, 0, 1) fails :own_ancestor(_)
+}
+
+test "the refusal of a forged loop names its people, from whichever one it's asked" {
+  var bytes = Family.of(Records.parse("id,name,father,mother\nx,,,\na,,x,\nb,,a,\n")).encode()
+  bytes[16] = 0b1100_1101  // The mothers become ()(()),
+  bytes[25] = 0b01_10_00   // with b as the mother of a.
+  family = Family.decode(resealed(bytes))
+  (a, b) = (family.labels.get(1), family.labels.get(2))
+  expect explain.relation_between(family, 0, 1) fails :own_ancestor(chain) and chain == [a, b, a]
+  expect explain.relation_between(family, 2, 0) fails :own_ancestor(chain) and chain == [b, a, b]
+}
+
+test "a forged file that has one person as both parents is refused" {
+  var bytes = Family.of(Records.parse("id,name,father,mother\na,,,\nb,,a,\n")).encode()
+  bytes[16] = 0b1111_0011  // The mothers become (()), as the fathers are.
+  family = Family.decode(resealed(bytes))
+  expect family.to_csv() fails :father_and_mother(Label { id: "a", .. })
+  expect explain.relation_between(family, 0, 1) fails :father_and_mother(Label { id: "a", .. })
 }

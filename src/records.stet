@@ -79,6 +79,13 @@ pub fn Records.parse(text: Str) -> Records {
 }
 
 fn find_parent(people: Map<Text, Person>, id: Str, side: Side, line: Size) -> Person? {
+  // Only an empty cell is an unknown parent, and it's never a known one.
+  claim if succeeds {
+    result == if id.is_empty() { none } else { people.get(id) }
+  }
+
+  claim fails == not (id.is_empty() or people.has(id))
+
   if id.is_empty() { return none }
   parent = people.get(id) else fail Problem.no_such_parent(line, side, id)
   parent
