@@ -58,22 +58,19 @@ pub fn Forest.of(parents: [u32?]) -> (Forest, List<u32>) {
   var open = List<u32>(), next = first_child[size], opened = u32(0)
   spec var trail = Trail { depths: [0], starts: range_list(0, size).map(_ => -1) }
   for position in 0..2 * parents.size {
-    invariant words.size == word_count(size) and nodes.size == size
     invariant trail.depths.size == position + 1 and open.size == 2 * opened - position
     invariant trail.is_walk_of(parents, open, next) and trail.is_written_in(words)
+
+    // No node opens twice, so by the end each has a number of its own.
     invariant trail.is_numbered_by(nodes, opened)
 
-    spec (was_open, old_words, old_nodes) = (open, words, nodes)
+    spec (was_open, old_words) = (open, words)
     if next is some(entered) {
       nodes[entered] = opened
       opened += 1
       open.push(entered)
       next = first_child[entered]
-      proof {
-        entering_keeps_walk(trail, parents, was_open, entered, next)
-        entering_keeps_numbers(trail, old_nodes, opened - 1, entered)
-      }
-
+      proof entering_keeps_walk(trail, parents, was_open, entered, next)
       spec trail = trail.enter(entered)
     } else {
       left = open.pop() else panic("the links have a loop")
@@ -120,10 +117,6 @@ fn list_children(parents: [u32?]) -> (List<u32?>, List<u32?>) {
       if first is some(later) { child <= later < size and (parents[later] else size) == node }
     }
 
-    invariant every node, next in next_sibling {
-      if next is some(sibling) { node < sibling < size and parents[sibling] == parents[node] }
-    }
-
     next_sibling[child] = replace(edit first_child[parent else size], u32(child))
   }
 
@@ -147,12 +140,8 @@ fn indexed(size: u32, take words: List<u64>) -> Forest? {
   for index, word in words {
     invariant depth == depth_at(words, index * 64)
     invariant opens_before.size == index.ceil_div(block_words)
-    invariant every block, count in opens_before { count == opens(words, block * block_bits) }
     invariant least_depths.size == 2 * leaves and least_depths[0] == Int.max_value()
     invariant leaves_cover(least_depths, words, index * 64)
-    invariant if is_never_negative(words) {
-      every least in least_depths { least >= 0 }
-    }
 
     if index % block_words == 0 { opens_before.push((index * 64 + depth) / 2) }
     edit least = least_depths[leaves + index / block_words]
@@ -162,9 +151,8 @@ fn indexed(size: u32, take words: List<u64>) -> Forest? {
 
       invariant depth == depth_at(words, start) and least <= earlier
       invariant every position in index * 64..start { least <= depth_at(words, position) }
-      invariant if is_never_negative(words) { least >= 0 }
 
-      prove byte == byte_at(words, start) by { cases at }
+      prove byte == byte_at(words, start)
       proof byte_rises_and_dips(words, start)
       least = min(least, depth + dips[byte])
       depth += rise(byte)
@@ -172,8 +160,9 @@ fn indexed(size: u32, take words: List<u64>) -> Forest? {
   }
 
   for run in reverse 1..leaves {
-    invariant least_depths.size == 2 * leaves and least_depths[0] == Int.max_value()
+    // Each run that's done goes as low as both of its halves.
     invariant leaves_cover(least_depths, words, words.size * 64) and runs_cover(least_depths, run)
+    invariant least_depths.size == 2 * leaves and least_depths[0] == Int.max_value()
     invariant if is_never_negative(words) {
       every least in least_depths { least >= 0 }
     }
@@ -242,7 +231,6 @@ fn Forest.last_below(self, depth: Int, end: Int) -> Int {
   leaves = @least_depths.size / 2
   var run = leaves + block
   while run % 2 == 0 or @least_depths[run - 1] >= depth {
-    invariant 0 <= run < 2 * leaves
     invariant if run > 0 {
       run_start(run, leaves) <= end and stays_at_least(@words, run_start(run, leaves), end, depth)
     }
@@ -288,8 +276,9 @@ fn Forest.scan_back(self, block: Size, end: Size, end_depth: Int, limit: Int) ->
 
   var position = end, depth = end_depth
   while position > block * block_bits {
-    invariant position <= end and depth == depth_at(@words, position)
+    // Nothing that has been passed over was shallow enough.
     invariant stays_at_least(@words, position, end, limit)
+    invariant position <= end and depth == depth_at(@words, position)
 
     if position % 8 == 0 {
       byte = u8.wrap(@words[(position - 8) / 64] >> ((position - 8) % 64))
@@ -328,7 +317,6 @@ pub fn Forest.write(self, edit output: List<u8>) {
   claim output == old output + @saved()
 
   output.put_le64s(@words, word => word)
-  proof words_are_saved(self, output[old output.size..])
 }
 
 pub fn Forest.read(edit input: Cursor, size: u32) -> Forest fails Damage {

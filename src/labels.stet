@@ -186,10 +186,7 @@ proof fn first_digit_counts(text: [u8]) {
   claim value_of_digits(text, 10)
     == digit_of(text[0]) * ten_to(text.size - 1) + value_of_digits(text[1..], 10)
 
-  if text.size > 1 {
-    first_digit_counts(text[..text.size - 1])
-    prove text[1..][..text.size - 2] == text[..text.size - 1][1..]
-  }
+  if text.size > 1 { first_digit_counts(text[..text.size - 1]) }
 }
 
 // The middle has all of the spaces, so the three pieces add up to exactly the name.

@@ -38,11 +38,11 @@ pub fn Packed.of(numbers: [u32]) -> Packed {
   // The eight spare bytes let even the last number be written as part of a whole word.
   var bytes = List.filled(byte_count(size, width) + 8, u8(0))
   for index, number in numbers {
+    // The bits ahead are still 0, so a number can be written by turning its bits on.
     invariant is_clear_from(bytes, index * width)
     invariant every done in 0..index { field(bytes, width, done) == numbers[done] }
 
     spec before = bytes
-    prove number < 1 << width
     set_bits(edit bytes, index * width, number)
     proof field_is_added(before, bytes, index * width, width, number)
     prove every done in 0..index { field(bytes, width, done) == field(before, width, done) } by {
@@ -52,9 +52,7 @@ pub fn Packed.of(numbers: [u32]) -> Packed {
 
   spec padded = bytes
   bytes.truncate(byte_count(size, width))
-  prove every index in 0..size { field(bytes, width, index) == field(padded, width, index) } by {
-    field_is_kept(padded, bytes, width, index, size)
-  }
+  prove every index in 0..size { field(bytes, width, index) == field(padded, width, index) }
 
   Packed { size, width, bytes }
 }

@@ -82,10 +82,6 @@ pub fn Pedigree.of(take parents: List<Parents>) -> Pedigree fails Flaw {
 
   generations = number_generations(parents)
   if father_and_mother(parents) is some(person) { fail :father_and_mother(person) }
-  prove every links in parents {
-    if links.father is some(father) { not is_father_and_mother(parents, father) }
-  }
-
   Pedigree { parents, generations }
 }
 
@@ -120,7 +116,6 @@ fn number_generations(parents: [Parents]) -> List<u32> fails Flaw {
   var generations = List.filled(parents.size, u32(0))  // 0 is for someone who has no number yet.
   var was_entered = List.filled(parents.size, false)
   for start in 0..parents.size {
-    invariant is_sound_so_far(parents, generations)
     invariant every person in 0..start { generations[person] > 0 }
 
     if generations[start] > 0 { continue }

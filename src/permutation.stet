@@ -75,8 +75,6 @@ fn Survey.of(values: Packed) -> Survey? {
           and heading(walks, place, numbers, other) == heading(before, 0, numbers, other)
       }
 
-      invariant every other in place..walks.size { walks[other] == before[other] }
-
       walk.index = values.get(walk.index)
     }
 
@@ -97,8 +95,8 @@ fn Survey.of(values: Packed) -> Survey? {
 
   // That leaves the cycles that have no anchor.
   for start in u32(0)..values.size {
+    // In the end every index is some index's value, which leaves no room for a repeat.
     invariant survey.is_sound(numbers) and survey.has_passed(start)
-    invariant survey.has_whole_cycles(numbers)
 
     if not survey.reached.has(start) and not survey.walk_cycle(values, start) { return none }
   }

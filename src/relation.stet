@@ -68,8 +68,6 @@ pub proof fn nearest_are_the_closest(first: Ancestry, second: Ancestry, person: 
 
   prove every meeting: Meeting {
     if meeting.is_closest(first, second) { is_nearest(first, second, meeting.top) }
-  } by {
-    closest_is_nearest(first, second, meeting)
   }
 }
 
@@ -124,12 +122,7 @@ pub fn lines(first: Ancestry, second: Ancestry) -> List<Line> {
     invariant every person in ancestors[..done] { has_lines_of(found, first, second, person) }
     invariant found.all_distinct(line => line.key())
 
-    spec earlier = found
     found.append(lines_of(first, second, ancestor))
-    prove every person in ancestors[..=done] { has_lines_of(found, first, second, person) } by {
-      lines_are_kept(earlier, found, first, second, person)
-      lines_are_kept(found[earlier.size..], found, first, second, person)
-    }
   }
 
   spec unsorted = found

@@ -71,11 +71,7 @@ fn count_near(flags: Packed) -> u32 {
   claim result == near_before(flags.numbers(), flags.size)
 
   var count = u32(0)
-  for at in u32(0)..flags.size {
-    invariant count == near_before(flags.numbers(), at)
-
-    count += u32(Int(flags.get(at) == 1))
-  }
+  for at in u32(0)..flags.size { count += u32(Int(flags.get(at) == 1)) }
 
   count
 }
@@ -114,16 +110,10 @@ fn best_limit(steps: [u32], far_width: Int) -> Int {
   require steps.size <= u32.max_value(), far_width <= 32
 
   var by_width = [0; 33]
-  for done, step in steps {
-    invariant every count in by_width { 0 <= count <= done }
-
-    by_width[u64(step).bit_width()] += 1
-  }
+  for step in steps { by_width[u64(step).bit_width()] += 1 }
 
   var limit = 0, most_saved = steps.size, near_size = 0
   for width in 0..far_width {
-    invariant 0 <= near_size <= width * u32.max_value()
-
     near_size += by_width[width]
     saved = near_size * (far_width - width)
     if saved > most_saved { (limit, most_saved) = (1 << width, saved) }

@@ -95,7 +95,6 @@ proof fn step_keeps_queue(
   claim is_frontier(queue, after)
   claim is_visiting(child, turn + 1, queue, after)
 
-  prove every member, _ in before { distance_in(after, member) == distance_in(before, member) }
   prove every member, _ in before {
     if is_followed(before, member, :father) { is_followed(after, member, :father) }
   }

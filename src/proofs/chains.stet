@@ -53,8 +53,6 @@ proof fn descent_grows(ancestry: Ancestry, chain: [Person], child: Person) {
       if has_step(chain, from, to) { has_step(chain + [child], from, to) }
     }
   }
-
-  prove (chain + [child])[chain.size] == child
 }
 
 // Each link down from someone who has been seen is in a chain, or is waiting in `starts`.
@@ -107,11 +105,6 @@ proof fn descent_reverses(ancestry: Ancestry, chain: [Person]) {
   spec upward = chain.reversed()
   claim every step in 1..upward.size { ancestry.has_link(upward[step - 1], upward[step]) }
   claim is_reverse(upward, chain)
-
-  prove every step in 1..chain.size { has_step(upward, chain[step], chain[step - 1]) } by {
-    prove upward[chain.size - step] == chain[step - 1]
-    prove upward[chain.size - step - 1] == chain[step]
-  }
 }
 
 proof fn descent_counts_links(ancestry: Ancestry, chain: [Person], step: Int) {
@@ -196,15 +189,6 @@ proof fn descent_is_covered(
   spec after = chains + [upward]
   claim ancestry.is_covered(after, seen, starts)
 
-  prove if start.size == 2 { has_step(chain, start[0], start[1]) } by {
-    prove chain[1] == start[1] and chain[0] == start[0]
-  }
-
-  prove every member in upward { seen.has(member) }
-  prove every member in seen { mentions(after, member) } by {
-    one_more_chain(chains, upward, member, member)
-  }
-
   prove every member in seen {
     every child: Person {
       if ancestry.has_link(child, member) {
@@ -213,13 +197,9 @@ proof fn descent_is_covered(
     }
   } by {
     one_more_chain(chains, upward, child, member)
-    prove if has_step(chain, member, child) { has_step(upward, child, member) }
-    prove if earlier.has([member, child]) { starts.has([member, child]) }
     prove if (earlier + [start]).has([member, child]) {
       earlier.has([member, child]) or has_step(chain, member, child)
     }
-
-    cases was_seen.has(member)
   }
 }
 

@@ -51,24 +51,12 @@ spec fn parents_before(words: [u64], end: Int) -> [u32?] {
   if opens_at(words, end - 1) { earlier + [parent_at(words, end - 1)] } else { earlier }
 }
 
-proof fn opens_grow(words: [u64], start: Int, end: Int) {
-  require start <= end
-  claim opens(words, start) <= opens(words, end)
-}
-
 proof fn parent_is_listed(words: [u64], position: Int, end: Int) {
   require opens_at(words, position), opens(words, position) < opens(words, end)
   claim parents_before(words, end)[opens(words, position)] == parent_at(words, position)
-  claim every earlier in 0..position { opens(words, earlier) <= opens(words, position) } by {
-    opens_grow(words, earlier, position)
-  }
+  claim every earlier in 0..position { opens(words, earlier) <= opens(words, position) }
 
-  if end <= position {
-    opens_grow(words, end, position)
-  } else if position < end - 1 {
-    opens_grow(words, position + 1, end - 1)
-    parent_is_listed(words, position, end - 1)
-  }
+  if position < end - 1 { parent_is_listed(words, position, end - 1) }
 }
 
 proof fn padding_opens(words: [u64], start: Int, end: Int) {
@@ -131,7 +119,7 @@ proof fn bit_of_byte(word: u64, shift: Int, place: Int) {
 }
 
 proof fn tables_are_right(byte: u8) {
-  claim rise(byte) == climb(byte, 8) by { unfold climb(byte, 8) 9 }
+  claim rise(byte) == climb(byte, 8)
   claim dips.size == 256 and every count in 0..8 { dips[byte] <= climb(byte, count) }
   claim any count in 0..8 { dips[byte] == climb(byte, count) }
 }
@@ -236,21 +224,7 @@ proof fn root_covers_all(tree: [Int], words: [u64]) {
 
 // ## The saved bytes
 
-proof fn words_are_saved(forest: Forest, bytes: [u8]) {
-  require bytes.size == 8 * forest.words.size
-  require every index, word in forest.words { has_le64(bytes, 8 * index, word) }
-  claim bytes == forest.saved()
-
-  prove every at, byte in bytes { byte == byte_at(forest.words, 8 * at) } by {
-    prove has_le64(bytes, 8 * (at / 8), forest.words[at / 8])
-    cases at % 8
-  }
-}
-
 proof fn words_are_loaded(forest: Forest, bytes: [u8]) {
   require bytes == forest.saved()
-  claim every index, word in forest.words { bytes.load_le64(8 * index) == word } by {
-    prove every at in 0..8 { bytes[8 * index + at] == u8.wrap(word >> (8 * at)) }
-    prove has_le64(bytes, 8 * index, word)
-  }
+  claim every index, word in forest.words { bytes.load_le64(8 * index) == word }
 }

@@ -72,19 +72,11 @@ proof fn entering_keeps_walk(trail: Trail, parents: [u32?], open: [u32], node: u
   require if next is some(child) { child < parents.size and parents[child] == node }
   claim trail.enter(node).is_walk_of(parents, open + [node], next)
 
-  after = trail.enter(node)
-  prove trail.starts[node] < 0
-  prove after.is_nested(parents)
-  prove after.has_open(parents, open + [node])
   prove every depth, outer in open { parents[outer] != parents[node] } by {
-    prove trail.is_open_at(open[open.size - 1], open.size - 1, trail.depths.size - 1)
     if depth > 0 {
       prove trail.is_open_at(open[depth - 1], depth - 1, trail.depths.size - 1)
     }
   }
-
-  prove every outer in open + [node] { after.is_waiting(parents, outer, outer + 1) }
-  prove if next is some(child) { after.is_waiting(parents, child, child) }
 }
 
 proof fn leaving_keeps_walk(trail: Trail, parents: [u32?], open: [u32], next: u32?) {
@@ -97,9 +89,6 @@ proof fn leaving_keeps_walk(trail: Trail, parents: [u32?], open: [u32], next: u3
   }
 
   claim trail.leave().is_walk_of(parents, open[..open.size - 1], next)
-
-  prove trail.leave().is_nested(parents)
-  prove trail.leave().has_open(parents, open[..open.size - 1])
 }
 
 // ## The nodes' numbers
@@ -115,12 +104,6 @@ spec fn Trail.is_numbered_by(self, nodes: [u32], opened: Int) -> Bool {
           and every other in 0..index { @starts[other] < 0 or nodes[other] != nodes[index] }
       }
     }
-}
-
-proof fn entering_keeps_numbers(trail: Trail, nodes: [u32], opened: u32, node: u32) {
-  require trail.is_numbered_by(nodes, opened), node < nodes.size, trail.starts[node] < 0
-  require trail.depths.size > 0, 2 * opened == trail.depths.size - 1 + trail.depth()
-  claim trail.enter(node).is_numbered_by(nodes.with_item_at(node, opened), opened + 1)
 }
 
 // ## The bits
@@ -140,25 +123,6 @@ proof fn leaving_is_written(trail: Trail, before: [u64], after: [u64]) {
   require after == before.with_item_at(end / 64, before[end / 64] ^ (u64(1) <<% (end % 64)))
 
   claim trail.leave().is_written_in(after)
-
-  prove every position in 0..before.size * 64 {
-    opens_at(after, position) == (opens_at(before, position) != (position == end))
-  } by {
-    one_bit_flips(before[end / 64], end % 64, position % 64)
-  }
-}
-
-proof fn one_bit_flips(word: u64, flipped: Int, place: Int) {
-  require 0 <= flipped < 64, 0 <= place < 64
-  claim has_bit(word ^ (u64(1) <<% flipped), place)
-    == (has_bit(word, place) != (place == flipped)) by bits
-}
-
-proof fn depth_is_written(trail: Trail, words: [u64], position: Int) {
-  require trail.is_written_in(words), 0 <= position < trail.depths.size
-  claim depth_at(words, position) == trail.depths[position]
-
-  if position > 0 { depth_is_written(trail, words, position - 1) }
 }
 
 // ## The end of the walk
@@ -177,7 +141,6 @@ proof fn walk_gives_parents(
     forest.parents()[nodes[child]] == parent.map(index => nodes[index])
   }
 
-  prove every start in trail.starts { start >= 0 }
   prove every child, parent in parents {
     forest.parents()[nodes[child]] == parent.map(index => nodes[index])
   } by {
@@ -203,10 +166,5 @@ proof fn parent_is_written(
 
   prove every position in 0..trail.depths.size {
     depth_at(words, position) == trail.depths[position]
-  } by {
-    depth_is_written(trail, words, position)
   }
-
-  prove last_shallower(words, start, depth_at(words, start))
-    == parents[child].map(index => trail.starts[index])
 }

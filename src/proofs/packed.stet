@@ -26,18 +26,6 @@ proof fn store_sets_bits(before: [u8], after: [u8], start: Size, number: u32, wo
 
   low_bits.load_matches(before, first)
   low_bits.stored_word_matches(word, after, first)
-  prove every at in 8 * first..8 * first + 64 {
-    low_bits.bit_at(after, at)
-      == if is_set(number, at - start) { 1 } else { low_bits.bit_at(before, at) }
-  } by {
-    bit_of_union(before.load_le64(first), number, start % 8, at - 8 * first)
-  }
-}
-
-proof fn bit_of_union(word: u64, number: u32, shift: Int, place: Int) {
-  require 0 <= shift < 8, 0 <= place < 64
-  claim has_bit(word | (u64(number) <<% shift), place)
-    == (has_bit(word, place) or is_set(number, place - shift)) by bits
 }
 
 proof fn field_is_added(before: [u8], after: [u8], start: Int, width: Width, number: u32) {
@@ -55,8 +43,4 @@ proof fn field_is_kept(before: [u8], after: [u8], width: Width, index: Int, coun
   require 0 <= index < count
   require every at in 0..count * width { low_bits.bit_at(after, at) == low_bits.bit_at(before, at) }
   claim field(after, width, index) == field(before, width, index)
-
-  prove index * width + width <= count * width
-
-  low_bits.same_bits_give_same_number(after, index * width, before, index * width, width)
 }

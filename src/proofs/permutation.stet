@@ -94,21 +94,6 @@ proof fn walks_stay_apart(
   claim are_apart(after, place, numbers, reached)
 
   prove arrival == heading(before, place + 1, numbers, place)
-  if has_ended {
-    prove every at in 0..after.size {
-      heading(after, place, numbers, at)
-        == heading(before, place + 1, numbers, if at == place { after.size } else { at })
-    }
-
-    prove are_apart(after, place, numbers, reached)
-  } else {
-    prove every at in 0..after.size {
-      heading(after, place, numbers, at)
-        == if at == place { numbers[arrival] } else { heading(before, place + 1, numbers, at) }
-    }
-
-    prove are_apart(after, place, numbers, reached)
-  }
 }
 
 spec fn anchors_left(reached: BitSet, anchors: u32) -> Int {

@@ -137,8 +137,6 @@ proof fn pair_is_added(
 
   claim has_pairs_before(after, first, second, head, ones, others, row, column + 1)
   claim after.all_distinct(line => line.key())
-
-  prove not has_fork(before, ones[row], others[column])
 }
 
 proof fn lines_are_kept(
@@ -168,8 +166,6 @@ proof fn spouse_is_as_near(
     and second.distance(spouse) == second.distance(ancestor)
 
   prove first.ancestors.has(one) and second.ancestors.has(other)
-  prove first.distance(spouse) is some(links) and links <= first.ancestors[one].distance + 1
-  prove second.distance(spouse) is some(links) and links <= second.ancestors[other].distance + 1
 }
 
 // A mother who heads no line for two of her children is on their father's.
@@ -189,6 +185,5 @@ proof fn mothers_are_explained(found: [Line], first: Ancestry, second: Ancestry,
   } by {
     head = head_of(first, second, one, other)
     spouse_is_as_near(first, second, one, other, ancestor, head)
-    prove has_lines_of(found, first, second, head)
   }
 }

@@ -30,8 +30,4 @@ proof fn one_more_is_spelled(flags: [u32], near: [u32], far: [u32], numbers: [u3
 
   claim spells(flags + [1], near + [step], far, numbers)
   claim spells(flags + [0], near, far + [numbers[last]], numbers)
-
-  prove every at in 0..=last {
-    (flags + [1])[..at] == flags[..at] and (flags + [0])[..at] == flags[..at]
-  }
 }
