@@ -38,6 +38,8 @@ fn pack(table: Path?, out: Path) {
     any Records.parse(_) returned source { saved == Family.of(source).encode() }
   }
 
+  claim never uses files except [files.read, io.save]
+
   if table is some(path) and io.is_same_file(path, out) {
     fail error.other("--out would overwrite the table")
   }
