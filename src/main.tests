@@ -55,6 +55,14 @@ test "the wrong file is refused" with scenarios {
   })
 }
 
+test "a table that comes by standard input isn't overwritten" with scenarios {
+  with_tool(() => {
+    expect run_command("pack - -o k.csv", input: khoury)
+      == refusal("--out would overwrite a file that isn't a packed family")
+    expect read_file_bytes("k.csv") == copy khoury.bytes
+  })
+}
+
 test "whatever fails, the file is the old family or the new one" with scenarios {
   with_tool(() => check_all_or_nothing("pack pair.csv -o k.kin", reads: ["unpack k.kin"]))
 }
