@@ -1,6 +1,6 @@
 // These tests run the real main on a simulated machine.
 import server/scenarios {
-  CommandResult, check_all_or_nothing, check_concurrent, read_file_bytes, run_command,
+  CommandResult, check_all_or_nothing, check_concurrent, read_file_bytes, run_command, write_file,
 }
 
 const khoury: Str = embed "../examples/khoury.csv"
@@ -60,6 +60,33 @@ test "a table that comes by standard input isn't overwritten" with scenarios {
     expect run_command("pack - -o k.csv", input: khoury)
       == refusal("--out would overwrite a file that isn't a packed family")
     expect read_file_bytes("k.csv") == copy khoury.bytes
+  })
+}
+
+table Source | operand: Str {
+  path       | "pair.csv"
+  pipe       | "-"
+}
+
+// Returns whether `pack` replaced a file that held these bytes. If not, they must still be there.
+fn replaces(source: Source, old_bytes: [u8]) -> Bool {
+  write_file("out", old_bytes)
+  exit_code = run_command("pack {source.operand} -o out", input: pair).exit_code
+  if exit_code == 0 {
+    expect run_command("unpack out").stdout == pair
+  } else {
+    expect exit_code == 1 and read_file_bytes("out") == copy old_bytes
+  }
+
+  exit_code == 0
+}
+
+test "pack replaces a family file or an empty one, and nothing else" (source: Source, other: Text)
+    with scenarios {
+  with_tool(() => {
+    packed = read_file_bytes("k.kin") else panic("the example was packed")
+    expect replaces(source, packed) and replaces(source, packed[..100]) and replaces(source, "")
+    for text in [pair, "KIN,{pair}", "{other}\n"] { expect not replaces(source, text) }
   })
 }
 
