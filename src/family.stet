@@ -20,6 +20,9 @@ import ./records { Records }
 const magic = "KIN"
 const version = 1
 
+// How a family file begins. A table's first heading could begin with the magic alone.
+pub const signature: List<u8> = magic.bytes + [u8(version)]
+
 pub type Family { pub readonly links: Links, pub readonly labels: Labels }
   claim @labels.size() == @links.size()
 

@@ -4,7 +4,7 @@ import error
 import io
 import printf
 import ./explain
-import ./family { Family }
+import ./family { Family, signature }
 import ./inspect
 import ./invent
 import ./records { Records }
@@ -38,6 +38,7 @@ fn pack(table: Path?, out: Path) {
     any Records.parse(_) returned source { saved == Family.of(source).encode() }
   }
 
+  claim before io.save(path, _) { may_replace(path) returned true }
   claim never uses files except [files.read, io.save]
 
   if table is some(path) and io.is_same_file(path, out) {
@@ -53,9 +54,20 @@ fn pack(table: Path?, out: Path) {
   }
 
   bytes = family.encode()
+  if not may_replace(out) {
+    fail error.other("--out would overwrite a file that isn't a packed family")
+  }
+
   io.save(out, bytes)
   people = Int(family.links.size()).with_noun("person", "people")
   io.print_error("Packed {people} into {bytes.size.with_commas()} bytes.")
+}
+
+// A table that's piped in has no path to compare with --out, so this goes by what would be lost.
+fn may_replace(path: Path) -> Bool {
+  stat = io.stat(path) else return true
+  if stat.kind is not :file or stat.size == 0 { return true }
+  io.open(path).read_exact(0, signature.size) == signature
 }
 
 fn load(file: cli.File) -> Family { Family.decode(io.read(file.path())) }
