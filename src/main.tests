@@ -33,6 +33,15 @@ test "pack reads standard input, and says which columns it leaves out" with scen
   })
 }
 
+test "pack says that it leaves out a column that has no heading" with scenarios {
+  with_tool(() => {
+    expect run_command("pack - -o one.kin", input: "id,name,father,mother,,\n1,Maya,,,,1990")
+      == CommandResult {
+        stderr: "Column 6 has no heading, and is left out.\nPacked 1 person into 57 bytes.\n",
+      }
+  })
+}
+
 test "someone who is their own ancestor is refused, and the old file stays" with scenarios {
   with_tool(() => {
     before = read_file_bytes("k.kin")
