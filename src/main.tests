@@ -42,6 +42,30 @@ test "pack says that it leaves out a column that has no heading" with scenarios 
   })
 }
 
+data Extra { has_heading: Bool, is_filled: [Bool; 2] }
+
+test "there's a warning for each other column that has anything in it" (extras: [Extra; 3])
+    with scenarios {
+  var rows: List<Text> = pair.lines().map(line => "{line}"), warnings = ""
+  for index, extra in extras {
+    rows[0].add(if extra.has_heading { ",c{index}" } else { "," })
+    for row, is_filled in extra.is_filled {
+      rows[1 + row].add(if is_filled { ",x" } else { ", " })
+    }
+
+    if extra.has_heading {
+      warnings.add("The column \"c{index}\" is left out.\n")
+    } else if extra.is_filled.has(true) {
+      warnings.add("Column {5 + index} has no heading, and is left out.\n")
+    }
+  }
+
+  with_tool(() => {
+    expect run_command("pack - -o pair.kin", input: rows.join("\n"))
+      == CommandResult { stderr: "{warnings}Packed 2 people into 68 bytes.\n" }
+  })
+}
+
 test "someone who is their own ancestor is refused, and the old file stays" with scenarios {
   with_tool(() => {
     before = read_file_bytes("k.kin")
