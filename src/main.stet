@@ -2,7 +2,6 @@
 import cli
 import error
 import io
-import printf
 import ./explain
 import ./family { Family, signature }
 import ./inspect
@@ -49,9 +48,7 @@ fn pack(table: Path?, out: Path) {
     else fail error.other("the table isn't in UTF-8")
 
   family = Family.of(Records.parse(text))
-  for heading in records.other_columns(text) {
-    io.print_error("The column \"{printf.replace_control_chars(heading)}\" is left out.")
-  }
+  for column in records.other_columns(text) { io.print_error("{column}") }
 
   bytes = family.encode()
   if not may_replace(out) {

@@ -91,9 +91,35 @@ fn find_parent(people: Map<Text, Person>, id: Str, side: Side, line: Size) -> Pe
   parent
 }
 
-// Returns the headings of the columns that `parse` doesn't keep.
-pub fn other_columns(text: Str) -> List<Text> {
-  open(text).names.filter(name => not name.is_empty() and not columns.has(name))
+// A column that `parse` doesn't keep. Columns are numbered from 1.
+pub type LeftOut = named(heading: Text) | unnamed(number: Size)
+
+LeftOut is Shown {
+  fn text(self) -> Text {
+    match self {
+      :named(heading) => "The column \"{printf.replace_control_chars(heading)}\" is left out."
+      :unnamed(number) => "Column {number} has no heading, and is left out."
+    }
+  }
+}
+
+// Spreadsheets write columns that have neither a heading nor contents, and those don't count.
+pub fn other_columns(text: Str) -> List<LeftOut> {
+  var reader = open(text)
+  var is_used = reader.names.map(name => not name.is_empty())
+  while is_used.has(false) and reader.next() {
+    for place, cell in reader.row {
+      if not cell.is_blank() { is_used[place] = true }
+    }
+  }
+
+  var others = List<LeftOut>()
+  for place, name in reader.names {
+    if not is_used[place] or columns.has(name) { continue }
+    others.push(if name.is_empty() { :unnamed(place + 1) } else { :named(name) })
+  }
+
+  others
 }
 
 type Row { line: Size, id: Str, name: Str, father: Str, mother: Str }

@@ -8,7 +8,7 @@ test "rows and columns can come in any order, as a spreadsheet writes them" {
   records = Records.parse(text)
   expect records.labels == [Label { id: "m", name: "Maya; Jr" }, Label { id: "n", name: "نادية" }]
   expect records.pedigree.parents == [Parents { mother: 1 }, Parents {}]
-  expect other_columns(text) == ["born"]
+  expect other_columns(text) == [:named("born")]
 }
 
 test refusal {
