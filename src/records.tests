@@ -11,6 +11,21 @@ test "rows and columns can come in any order, as a spreadsheet writes them" {
   expect other_columns(text) == [:named("born")]
 }
 
+test "notes that have commas and line breaks don't hide a table's semicolons" {
+  notes = "Born Zahle, 1901\nSailed to Santos, 1920\nDied Recife, 1970"
+  expect Records.parse("id;name;father;mother;notes\n1;Elias;;;\"{notes}\"\n").labels
+    == [Label { id: "1", name: "Elias" }]
+}
+
+test "a repeated heading is refused only if that column is kept" {
+  text = "id,name,father,mother,Born,Place,Died,Place\n1,Elias,,,1901,Zahle,1970,Recife\n"
+  expect Records.parse(text).labels == [Label { id: "1", name: "Elias" }]
+  expect Records.parse("id,name,father,mother,Father\n") fails csv.ParseError {
+    line: 1,
+    kind: :duplicate_column,
+  }
+}
+
 test refusal {
   ""                   => "accepted"
   ",Maya,,"            => "line 2: the id is empty"
