@@ -1,3 +1,5 @@
+import random
+
 fn refusal(rows: Str) -> Text {
   _ = Records.parse("id,name,father,mother\n{rows}") catch e { return "{e}" }
   "accepted"
@@ -24,6 +26,50 @@ test "a repeated heading is refused only if that column is kept" {
     line: 1,
     kind: :duplicate_column,
   }
+}
+
+table Separator | text: Str {
+  comma         | ","
+  semicolon     | ";"
+  tab           | "\t"
+  bar           | "|"
+}
+
+// Returns the table as a spreadsheet might write it, with quotes around some cells that need none.
+fn written(rows: [List<Text>], separator: Separator, edit rng: random.Rng) -> Text {
+  var text = ""
+  for row in rows {
+    cells = row.map(cell => {
+      needs_quotes = [separator.text, "\"", "\n"].any(mark => cell.contains(mark))
+      if needs_quotes or rng.chance(0.2) { `"` + cell.replace(`"`, `""`) + `"` } else { "{cell}" }
+    })
+
+    text.add(cells.join(separator.text) + "\n")
+  }
+
+  text
+}
+
+const scraps: List<Text> = ["a", "\"", "a,b\n", "a;b\n", "a\tb\n", "a|b\n"]
+
+fn any_note(edit rng: random.Rng) -> Text {
+  List.filled_by(rng.below(3), _ => scraps[rng.below(scraps.size)].repeat(rng.below(5))).join("")
+}
+
+test "the records are the same, however the table is written and whatever else it has" (
+  separator: Separator,
+  seed: u32,
+) {
+  var rng = random.new(seed)
+  var rows: List<List<Text>> = [columns, ["n", "Nadia", "", ""], ["m", "Maya, Jr", "", "n"]]
+  for _ in 0..rng.below(4) {
+    place = rng.below(rows[0].size + 1)
+    for edit row in rows { row.insert(place, any_note(edit rng)) }
+  }
+
+  records = Records.parse(written(rows, separator, edit rng))
+  expect records.labels == [Label { id: "n", name: "Nadia" }, Label { id: "m", name: "Maya, Jr" }]
+  expect records.pedigree.parents == [Parents {}, Parents { mother: 0 }]
 }
 
 test refusal {
