@@ -22,7 +22,8 @@
 - A parent's id has to have a row, so "?" or "unknown" in a parent's cell is refused.
 - Ids are unique and never empty, and their case counts. Spaces around a cell are dropped.
 - The table is UTF-8, separated by commas, semicolons, tabs or bars. Other columns are left out, with
-  a warning. `unpack` lists people in the order of the forest of fathers, and not in the table's.
+  a warning unless they're wholly empty. One of the four headings can't be repeated, but others can.
+- `unpack` lists people in the order of the forest of fathers, and not in the table's.
 - `pack` replaces only an empty file, or one that begins as a packed family does. Any other file at
   `--out` has to be removed first.
 - An id wins over a name. A name matches whatever its case, accents and spacing, and one that several

@@ -61,8 +61,9 @@ pub fn checked(take parents: List<Parents>, label: fn(Person) -> Label) -> Pedig
 
 // A parent's row may come after their child's, so this reads the text twice.
 pub fn Records.parse(text: Str) -> Records {
+  sheet = Sheet.of(text)
   var labels = List<Label>(), people = Map<Text, Person>()
-  each_row(text, row => {
+  each_row(sheet, row => {
     if row.id.is_empty() { fail Problem.missing_id(row.line) }
     person = people.get_or_insert(row.id, u32(labels.size))
     if person < labels.size { fail Problem.repeated_id(row.line, labels[person]) }
@@ -70,7 +71,7 @@ pub fn Records.parse(text: Str) -> Records {
   })
 
   var parents = List<Parents>()
-  each_row(text, row => {
+  each_row(sheet, row => {
     father = find_parent(people, row.father, :father, row.line)
     parents.push(Parents { father, mother: find_parent(people, row.mother, :mother, row.line) })
   })
@@ -105,18 +106,20 @@ LeftOut is Shown {
 
 // Spreadsheets write columns that have neither a heading nor contents, and those don't count.
 pub fn other_columns(text: Str) -> List<LeftOut> {
-  var reader = open(text)
-  var is_used = reader.names.map(name => not name.is_empty())
-  while is_used.has(false) and reader.next() {
-    for place, cell in reader.row {
-      if not cell.is_blank() { is_used[place] = true }
-    }
+  sheet = Sheet.of(text)
+  var is_used = sheet.headings.map(heading => not heading.is_empty())
+  if is_used.has(false) {
+    sheet.each_row((_, cells) => {
+      for place, cell in cells {
+        if not cell.is_blank() { is_used[place] = true }
+      }
+    })
   }
 
   var others = List<LeftOut>()
-  for place, name in reader.names {
-    if not is_used[place] or columns.has(name) { continue }
-    others.push(if name.is_empty() { :unnamed(place + 1) } else { :named(name) })
+  for place, heading in sheet.headings {
+    if not is_used[place] or columns.has(heading) { continue }
+    others.push(if heading.is_empty() { :unnamed(place + 1) } else { :named(heading) })
   }
 
   others
@@ -124,24 +127,57 @@ pub fn other_columns(text: Str) -> List<LeftOut> {
 
 type Row { line: Size, id: Str, name: Str, father: Str, mother: Str }
 
-fn each_row(text: Str, visit: fn(Row) fails Problem) {
-  var reader = open(text)
-  places = columns.map(name => reader.names.find(name) else fail Problem.missing_column(name))
-  while reader.next() {
-    cells = reader.row
-    if cells.all(cell => cell.is_blank()) { continue }  // Spreadsheets write such rows.
-    visit(Row {
-      line: reader.line,
-      id: unicode.trim(cells[places[0]]),
-      name: unicode.trim(cells[places[1]]),
-      father: unicode.trim(cells[places[2]]),
-      mother: unicode.trim(cells[places[3]]),
-    })
-  }
+fn each_row(sheet: Sheet, visit: fn(Row) fails Problem) {
+  places = columns.map(name => sheet.headings.find(name) else fail Problem.missing_column(name))
+  sheet.each_row((line, cells) => visit(Row {
+    line,
+    id: unicode.trim(cells[places[0]]),
+    name: unicode.trim(cells[places[1]]),
+    father: unicode.trim(cells[places[2]]),
+    mother: unicode.trim(cells[places[3]]),
+  }))
 }
 
-fn open(text: Str) -> csv.Reader {
-  var reader = csv.named_reader(text, csv.guess_separator(text))
-  reader.rename_columns(name => name.trim().lower_ascii())
-  reader
+// A table whose first row has been read. Its headings are in lower case.
+type Sheet { text: Str, separator: csv.Separator, headings: List<Text> }
+
+const separators: List<csv.Separator> = [',', ';', '\t', '|']
+
+// The separator is the one that finds our headings. The other rows may hold any text, so they
+// have no say.
+fn Sheet.of(text: Str) -> Sheet {
+  separator = separators.max_by(candidate => columns_found(text, candidate))
+    else panic("there are separators")
+
+  var reader = csv.reader(text, separator)
+  headings = read_headings(edit reader)
+  if columns.any(name => headings.count(heading => heading == name) > 1) {
+    fail csv.ParseError { line: reader.line, kind: :duplicate_column }
+  }
+
+  Sheet { text, separator, headings }
+}
+
+fn columns_found(text: Str, separator: csv.Separator) -> Int {
+  var reader = csv.reader(text, separator)
+  headings = read_headings(edit reader) catch _ { return 0 }
+  columns.count(name => headings.has(name))
+}
+
+fn read_headings(edit reader: csv.Reader) -> List<Text> {
+  if reader.next() { reader.row.map(cell => cell.trim().lower_ascii()) } else { [] }
+}
+
+// Passes on each later row's line number and cells, of which there's one for each heading.
+fn Sheet.each_row<E>(self, visit: fn(Size, [Text]) fails E) {
+  var reader = csv.reader(@text, @separator)
+  _ = read_headings(edit reader)
+  while reader.next() {
+    if reader.row.size != @headings.size {
+      fail csv.ParseError { line: reader.line, kind: :wrong_cell_count }
+    }
+
+    if reader.row.all(cell => cell.is_blank()) { continue }  // Spreadsheets write such rows.
+    visit(reader.line, reader.row)
+  }
 }

@@ -90,4 +90,5 @@ test "a missing column or cell isn't taken for an unknown parent" {
   expect Records.parse("id,name,father\n") fails Problem.missing_column("mother")
   expect Records.parse("") fails Problem.missing_column("id")
   expect refusal("a,Maya,") == "a row has a different number of cells than the header, on line 2"
+  expect refusal("a,Maya,,,") == refusal("a,Maya,")
 }
