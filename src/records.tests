@@ -28,6 +28,16 @@ test "a repeated heading is refused only if that column is kept" {
   }
 }
 
+test "spaces are dropped around a heading, around quotes and on a line of their own" {
+  text = each(
+    "id,name\u{a0},father,mother\n1,\"Khoury, Elias\",,\n",
+    "id, name, father, mother\n1, \"Khoury, Elias\" , , \n",
+    "id,name,father,mother\n1,\"Khoury, Elias\",,\n \n",
+  )
+
+  expect Records.parse(text).labels == [Label { id: "1", name: "Khoury, Elias" }]
+}
+
 table Separator | text: Str {
   comma         | ","
   semicolon     | ";"
