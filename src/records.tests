@@ -45,15 +45,20 @@ table Separator | text: Str {
   bar           | "|"
 }
 
-// Returns the table as a spreadsheet might write it, with quotes around some cells that need none.
+// Returns the table as someone might write it, with blank lines, and with spaces and quotes around
+// some cells that need none.
 fn written(rows: [List<Text>], separator: Separator, edit rng: random.Rng) -> Text {
   var text = ""
   for row in rows {
     cells = row.map(cell => {
       needs_quotes = [separator.text, "\"", "\n"].any(mark => cell.contains(mark))
-      if needs_quotes or rng.chance(0.2) { `"` + cell.replace(`"`, `""`) + `"` } else { "{cell}" }
+      padded = cell + "\u{a0}".repeat(rng.below(2))
+      quoted = `"` + padded.replace(`"`, `""`) + `"`
+      spaces = " ".repeat(rng.below(3))
+      spaces + (if needs_quotes or rng.chance(0.2) { quoted } else { padded }) + spaces
     })
 
+    if rng.chance(0.3) { text.add(" {separator.text.repeat(rng.below(9))}\n") }
     text.add(cells.join(separator.text) + "\n")
   }
 
