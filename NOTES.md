@@ -20,7 +20,8 @@
 
 ## Other rules
 - A parent's id has to have a row, so "?" or "unknown" in a parent's cell is refused.
-- Ids are unique and never empty, and their case counts. Spaces around a cell are dropped.
+- Ids are unique and never empty, and their case counts. Spaces around a cell are dropped, and so
+  are blank rows.
 - The table is UTF-8, separated by commas, semicolons, tabs or bars. Other columns are left out, with
   a warning unless they're wholly empty. One of the four headings can't be repeated, but others can.
 - `unpack` lists people in the order of the forest of fathers, and not in the table's.
