@@ -26,5 +26,14 @@ diff pair.csv out
 expect_exit 1 "$PROGRAM" unpack missing
 expect_text err 'no such file or folder'
 
+# Every command reports an answer that it couldn't write, and doesn't exit as a crash does.
+if [ -c /dev/full ]; then
+  for command in 'unpack pair.kin' 'relate pair.kin m n' 'find pair.kin maya' 'inspect pair.kin' \
+    'invent 5'; do
+    expect_exit 1 sh -c "\"\$PROGRAM\" $command > /dev/full"
+    expect_text err 'the disk is full'
+  done
+fi
+
 expect_exit 0 "$PROGRAM" --help
 expect_text out usage
