@@ -78,7 +78,9 @@ fn relate(family: Family, first: Str, second: Str) {
 fn find(family: Family, query: Str) {
   people = family.labels.with_words(query)
   if people.is_empty() { fail error.other("no name has those words") }
-  for person in people { Console.print(family.introduce(person)) }
+  io.with_stdout(add => {
+    for person in people { add("{family.introduce(person)}\n") }
+  })
 }
 
 fn run(command: Command) {
