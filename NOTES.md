@@ -5,9 +5,15 @@
   smallest total. So a tie can mix kinds (first cousins, 2 + 2, and great-uncle, 1 + 3), and both are
   shown. A direct ancestor who is closer still by a side line is shown by that side line alone.
 - **What is an unknown parent?** An empty cell. A row that has an id is one real person, even if its
-  name is blank or "Unknown", so children who all point at that row are siblings.
+  name is blank or "Unknown", so children who all point at that row are siblings. A table that has one
+  such row for every unknown father thus makes strangers into relatives, with no warning. We could
+  refuse names such as "Unknown", but a real parent whose name is lost is written in the same way.
 - **Can one person be a father in one record and a mother in another?** We refuse it, since it's most
   likely a pair of swapped cells.
+- **Is "Abdelkarim" the same name as "Abdel Karim"?** We say no, so one doesn't find the other.
+- **Is `unpack` for programs or for people?** It gives each cell back exactly. So a name in someone
+  else's file can run as a formula in a spreadsheet, or send control codes to a terminal. The other
+  commands show a control code as �, and also a direction mark, which Arabic names may have.
 
 ## Rules that must always hold
 1. The file gives back exactly the people, names and parents that we put in.
@@ -27,13 +33,13 @@
 - `unpack` lists people in the order of the forest of fathers, and not in the table's.
 - `pack` replaces only an empty file, or one that begins as a packed family does. Any other file at
   `--out` has to be removed first.
-- An id wins over a name. A name matches whatever its case, accents and spacing, and one that several
-  people have is refused with a list of them.
+- An id wins over a name. A name matches whatever its case, its accents and the number of spaces
+  between its words. One that several people have is refused with a list of them.
 - Each pair of siblings that the two people descend from is one line. Two lines of the same kind are
   "double", and three "triple". Another equally short way up to the same sibling is shown as a detour.
 - "Half" is said only if both siblings' other parents are known. Otherwise it's "full or half".
 - Sex isn't recorded, so words such as "aunt" are used only for someone who is a mother or a father.
 - Marriage doesn't make people relatives.
 - The exit code is 0 for any answer, including "no shared ancestor", 1 for a refusal, a file that
-  can't be used or a `find` with no match, and 2 for a wrong command line.
+  can't be read, used or written or a `find` with no match, and 2 for a wrong command line.
 - The checksum catches accidents. It doesn't show who wrote a file.
