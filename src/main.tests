@@ -1,4 +1,5 @@
 // These tests run the real main on a simulated machine.
+import codec
 import server/scenarios {
   CommandResult, check_all_or_nothing, check_concurrent, read_file_bytes, run_command, write_file,
 }
@@ -75,6 +76,38 @@ test "someone who is their own ancestor is refused, and the old file stays" with
           + "child of Layla Haddad [10], child of Wadad Aoun [5]"
       )
     expect read_file_bytes("k.kin") == before
+  })
+}
+
+test "a placeholder that's a parent is refused, and nothing is written" with scenarios {
+  (rows, placeholder) = each(
+    ("0,Unknown,,\n1,Maya Khoury,0,\n2,Pedro Silva,0,\n", "Unknown [0]"),
+    ("1,Youssef Khoury,,\n2,Farid Khoury,1,?\n?,,,\n", "[?]"),
+    ("0,Unknown,0,0\n1,Maya Khoury,0,0\n", "Unknown [0]"),  // It's the cause of the other flaws.
+  )
+
+  with_tool(() => {
+    expect run_command("pack - -o t.kin", input: "id,name,father,mother\n{rows}") == refusal(
+      "{placeholder} is a placeholder, and can't be a parent. Leave the parent's cell empty or, "
+        + "for one real person, use another id or name"
+    )
+    expect read_file_bytes("t.kin") is none
+  })
+}
+
+test "a file that was packed with placeholders as parents still opens" with scenarios {
+  packed = codec.from_hex(
+    "4b494e0103000000d3ffffffffffffffcdffffffffffffff021803013000013f0000022400000102"
+      + "0307556e6b6e6f776e044d617961000000022401000000000100000000ff9c9c13"
+  ) else panic("it's hex")
+
+  with_tool(() => {
+    write_file("old.kin", packed)
+    expect run_command("unpack old.kin").stdout
+      == "id,name,father,mother\n0,Unknown,,\n1,Maya,0,?\n?,,,\n"
+    expect run_command("find old.kin maya").stdout == "Maya [1], child of Unknown [0] and [?]\n"
+    expect run_command("relate old.kin 0 1").stdout
+      .starts_with("Unknown [0] is related to Maya [1] as father.")
   })
 }
 
