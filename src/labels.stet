@@ -23,6 +23,11 @@ Label is Shown {
   }
 }
 
+// Whether the row stands for anyone who isn't known, and not for one person.
+pub fn Label.is_placeholder(self) -> Bool { means_unknown(@id) or means_unknown(@name) }
+
+fn means_unknown(cell: Str) -> Bool { cell == "?" or cell.equals_no_case_ascii("unknown") }
+
 pub type Labels {
   stems: Column,
   numbers: List<u32>,

@@ -58,6 +58,19 @@ test "a label is shown on one line, with its id" {
   expect Label { id: "7\n", name: "\u{1b}c" }.text() == "\u{fffd}c [7\u{fffd}]"
 }
 
+test "a placeholder has ? or unknown, in any case, as its id or its whole name" {
+  for cell in ["?", "unknown", "Unknown", "UNKNOWN", "unKNOwn"] {
+    expect Label { id: cell, name: "Maya" }.is_placeholder()
+    expect Label { id: "7", name: cell }.is_placeholder()
+  }
+
+  for cell in [
+    "", "0", "??", "N/A", "Unknown Khoury", "Maya ?", "unknown1", "Un-known", "Únknown",
+  ] {
+    expect not Label { id: cell, name: cell }.is_placeholder()
+  }
+}
+
 test "an id has to match exactly, and a name apart from case, accents and spacing" {
   labels = Labels.of([
     Label { id: "7", name: "João Abi Nader" },

@@ -8,8 +8,16 @@ import ./pedigree { Parents, Pedigree, Person, Side }
 pub const columns: List<Text> = ["id", "name", "father", "mother"]
 
 // `labels` is indexed by the pedigree's people.
-pub data Records { labels: List<Label>, pedigree: Pedigree }
+pub type Records { pub readonly labels: List<Label>, pub readonly pedigree: Pedigree }
   where labels.size == pedigree.parents.size
+  claim every parents in @pedigree.parents {
+    not stands_in(parents.father, @labels) and not stands_in(parents.mother, @labels)
+  }
+
+// Whether this parent is a placeholder, who would make relatives of all who have them.
+spec fn stands_in(parent: Person?, labels: [Label]) -> Bool {
+  parent is some(known) and labels.get(known) is some(label) and label.is_placeholder()
+}
 
 pub type Problem =
   | missing_column(Text)

@@ -1,4 +1,5 @@
 import random
+import ./samples
 
 fn refusal(rows: Str) -> Text {
   _ = Records.parse("id,name,father,mother\n{rows}") catch e { return "{e}" }
@@ -99,6 +100,25 @@ test refusal {
 test "a word for an unknown parent doesn't become a person" {
   expect refusal("a,,?,\nb,,?,")
     == `line 2: no row has the id "?". Leave the cell empty for an unknown father`
+}
+
+test "a table is refused just if a placeholder is someone's father or mother" (seed: u32) {
+  var rng = random.new(seed)
+  parents = samples.tangled(seed, 6)
+  var labels = List.filled_by(6, id => Label { id: "{id}", name: ["", "Maya"][rng.below(2)] })
+  chosen = u32(rng.below(6))
+  word = ["?", "unknown", "UnKnown"][rng.below(3)]
+  if rng.chance(0.5) { labels[chosen].id = word } else { labels[chosen].name = word }
+
+  var rows = ""
+  for person, label in labels {
+    cells = Side.all.map(side => parents[person].on(side).map(parent => labels[parent].id) else "")
+    rows.add("{label.id}, {label.name} ,{cells.join(",")}\n")
+  }
+
+  is_parent = parents.any(links => links.has(chosen))
+  expect refusal(rows)
+    .starts_with(if is_parent { "{labels[chosen]} is a placeholder" } else { "accepted" })
 }
 
 test "a missing column or cell isn't taken for an unknown parent" {
