@@ -4,10 +4,6 @@
 - **What is "nearest"?** We count the parent links from both people up to the ancestor, and take the
   smallest total. So a tie can mix kinds (first cousins, 2 + 2, and great-uncle, 1 + 3), and both are
   shown. A direct ancestor who is closer still by a side line is shown by that side line alone.
-- **What is an unknown parent?** An empty cell. A row that has an id is one real person, even if its
-  name is blank or "Unknown", so children who all point at that row are siblings. A table that has one
-  such row for every unknown father thus makes strangers into relatives, with no warning. We could
-  refuse names such as "Unknown", but a real parent whose name is lost is written in the same way.
 - **Can one person be a father in one record and a mother in another?** We refuse it, since it's most
   likely a pair of swapped cells.
 - **Is "Abdelkarim" the same name as "Abdel Karim"?** We say no, so one doesn't find the other.
@@ -23,9 +19,10 @@
 5. The cousinship that I'm told is the one that the chains show.
 6. A record that makes someone their own ancestor is refused, through any mix of fathers and mothers.
 7. A file that was damaged on its way to me is refused, and never read as a different family.
+8. No file that's packed from now on has a placeholder as a parent.
 
 ## Other rules
-- A parent's id has to have a row, so "?" or "unknown" in a parent's cell is refused.
+- A parent's id has to have a row. A placeholder that's nobody's parent is accepted.
 - Ids are unique and never empty, and their case counts. Spaces around a cell are dropped, and so
   are blank rows.
 - The table is UTF-8, separated by commas, semicolons, tabs or bars. Other columns are left out, with

@@ -24,6 +24,7 @@ pub type Problem =
   | missing_id(line: Size)
   | repeated_id(line: Size, first: Label)
   | no_such_parent(line: Size, side: Side, id: Text)
+  | placeholder_parent(Label)
   | own_ancestor(List<Label>)
   | father_and_mother(Label)
 
@@ -37,6 +38,9 @@ Problem is Shown {
         shown = printf.replace_control_chars(id)
         "line {line}: no row has the id \"{shown}\". Leave the cell empty for an unknown {side.name}"
       }
+      :placeholder_parent(label) =>
+        "{label} is a placeholder, and can't be a parent. Leave the parent's cell empty or, "
+          + "for one real person, use another id or name"
       :own_ancestor(chain) => {
         steps = chain.map(label => label.text()).join(", child of ")
         "{chain[0]} would be their own ancestor: {steps}"
@@ -84,7 +88,32 @@ pub fn Records.parse(text: Str) -> Records {
     parents.push(Parents { father, mother: find_parent(people, row.mother, :mother, row.line) })
   })
 
+  // This comes first, since a placeholder is often both a father and a mother too.
+  if placeholder_parent(parents, labels) is some(person) {
+    fail Problem.placeholder_parent(labels[person])
+  }
+
   Records { pedigree: checked(parents, person => labels[person]), labels }
+}
+
+fn placeholder_parent(parents: [Parents], labels: [Label]) -> Person? {
+  claim if result is some(person) {
+    stands_in(person, labels) and any links in parents { links.has(person) }
+  }
+
+  claim if result is none {
+    every links in parents {
+      not stands_in(links.father, labels) and not stands_in(links.mother, labels)
+    }
+  }
+
+  is_placeholder = labels.map(label => label.is_placeholder())
+  for links in parents {
+    if links.father is some(father) and is_placeholder[father] { return father }
+    if links.mother is some(mother) and is_placeholder[mother] { return mother }
+  }
+
+  none
 }
 
 fn find_parent(people: Map<Text, Person>, id: Str, side: Side, line: Size) -> Person? {
