@@ -71,6 +71,16 @@ test "an id wins over a name" {
   expect family.name([family.identify("maya")]) == "Maya [x]"
 }
 
+test "an id is exact, and a name that several people spell in their own ways is refused" {
+  family = Family.of(
+    Records.parse("id,name,father,mother\n1,Abdel Karim,,\n2,Abdelkarim,,\nAbdel-Karim,Rima,,\n")
+  )
+
+  expect family.name([family.identify("Abdel-Karim")]) == "Rima [Abdel-Karim]"
+  expect family.identify("Abdelkarim") fails Unidentified { matches: 2, shown, .. }
+    and shown == ["Abdel Karim [1]", "Abdelkarim [2]"]
+}
+
 test "a file that has any bit flipped, or is cut short anywhere, is refused" {
   good = small_file()
   for bit in 0..8 * good.size {

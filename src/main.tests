@@ -191,6 +191,62 @@ test "find tells namesakes apart" with scenarios {
   })
 }
 
+const levantine = """
+  id,name,father,mother
+  1,Youssef Khoury,,
+  2,,,
+  3,Abdel Karim Khoury,1,2
+  4,Salma El-Khoury,1,2
+  5,Elias Khoury,3,
+  6,Antoun Khoury,5,9
+  7,Samir Khoury,6,
+  8,Maya Khoury,7,4
+  9,Rima Yazbek,,
+  10,\u{200f}عبد الله خوري\u{200f},5,9
+  11,Unknown,5,9
+  12,Rami Sa’ade,,4
+  """
+
+// Runs a test's commands on a machine where that family has been packed as f.kin.
+fn with_levantine(scene: fn()) {
+  with_tool(() => {
+    expect run_command("pack - -o f.kin", input: levantine).exit_code == 0
+    scene()
+  })
+}
+
+test "a name is found whatever its spacing, hyphens and apostrophes" with scenarios {
+  with_levantine(() => {
+    expect run_command("find f.kin Abdelkarim").stdout
+      == "Abdel Karim Khoury [3], child of Youssef Khoury [1] and [2]\n"
+    expect run_command("find f.kin Elkhoury").stdout
+      == "Salma El-Khoury [4], child of Youssef Khoury [1] and [2]\n"
+    expect run_command("find f.kin Saade").stdout
+      == "Rami Sa’ade [12], child of Salma El-Khoury [4]\n"
+    expect run_command("find f.kin عبدالله").stdout.contains("[10]")
+    expect run_command("find f.kin maya").stdout
+      == "Maya Khoury [8], child of Samir Khoury [7] and Salma El-Khoury [4]\n"
+    expect run_command("relate f.kin 'rami saade' 'Salma El Khoury'").stdout == """
+      Rami Sa’ade [12] is related to Salma El-Khoury [4] as child.
+
+      Nearest shared ancestor:
+        Salma El-Khoury [4]
+
+      As child, through Salma El-Khoury [4]:
+        Rami Sa’ade [12]
+          -> mother  Salma El-Khoury [4]
+
+      """
+  })
+}
+
+test "a query with nothing left matches nobody, even someone with no name" with scenarios {
+  with_levantine(() => {
+    expect run_command("find f.kin ’-") == refusal("no name has those words")
+    expect run_command("relate f.kin 1 '’ -'") == refusal(`nobody has the id or the name "’ -"`)
+  })
+}
+
 test "relate shows every equally close line" with scenarios {
   with_tool(() => {
     expect run_command("relate k.kin 'maya khoury' 'Lucia Khoury'").stdout == """
