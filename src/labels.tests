@@ -1,3 +1,5 @@
+import random
+
 test cut_id {
   "I0042"          => ("I00", 42)
   "1200"           => ("", 1200)
@@ -83,4 +85,74 @@ test "an id has to match exactly, and a name apart from case, accents and spacin
   expect labels.with_name(" joão  NADER") == [1]
   expect labels.with_name("Nader Joao").is_empty() and labels.with_name("").is_empty()
   expect labels.with_words("nad joao") == [0, 1] and labels.with_words("abi") == [0]
+}
+
+// ## Lookups, compared with a model that sees only the letters of each word
+
+type Name = List<List<Letter>>
+
+// There are few letters, so that names are often alike.
+table Letter | plain: Str | variant: Str {
+  a          | "a"        | "Á"
+  b          | "b"        | "B"
+  ain        | "ع"        | "عَ"
+}
+
+const fillers: List<Text> = ["", "", "", "-", "'", "’"]
+const gaps: List<Text> = [" ", " ", "  ", " - ", "\u{a0}", "\u{2009}"]
+
+fn pick<T: Copy>(choices: [T], edit rng: random.Rng) -> T { choices[rng.below(choices.size)] }
+
+fn any_name(max_words: Size, max_letters: Size, edit rng: random.Rng) -> Name {
+  List.filled_by(rng.below(max_words + 1), _ => {
+    List.filled_by(1 + rng.below(max_letters), _ => pick(Letter.all, edit rng))
+  })
+}
+
+fn any_spelling(name: Name, edit rng: random.Rng) -> Text {
+  var text = pick(fillers, edit rng)
+  for index, word in name {
+    if index > 0 { text.add(pick(gaps, edit rng)) }
+    for letter in word {
+      text.add(if rng.chance(0.3) { letter.variant } else { letter.plain })
+      text.add(pick(fillers, edit rng))
+    }
+  }
+
+  text
+}
+
+fn letters_of(words: [List<Letter>]) -> Text {
+  words.flatten().map(letter => letter.plain).join("")
+}
+
+fn is_found_in(name: Name, word: List<Letter>) -> Bool {
+  wanted = letters_of([word])
+  for at in 0..name.size {
+    if letters_of([name[at]]).contains(wanted) or letters_of(name[at..]).starts_with(wanted) {
+      return true
+    }
+  }
+
+  false
+}
+
+test "a lookup finds just the right people, however the names and the query are spelled" (
+  seed: u32,
+) {
+  var rng = random.new(seed)
+  names = List.filled_by(40, _ => any_name(4, 3, edit rng))
+  labels = Labels.of(names.map(name => Label { id: "x", name: any_spelling(name, edit rng) }))
+  everyone = List.filled_by(names.size, person => u32(person))
+  for _ in 0..20 {
+    query = any_name(2, 5, edit rng)
+    typed = any_spelling(query, edit rng)
+    expect labels.with_name(typed) == everyone.filter(person => {
+      not query.is_empty() and letters_of(names[person]) == letters_of(query)
+    })
+
+    expect labels.with_words(typed) == everyone.filter(person => {
+      not query.is_empty() and query.all(word => is_found_in(names[person], word))
+    })
+  }
 }
