@@ -6,7 +6,6 @@
   shown. A direct ancestor who is closer still by a side line is shown by that side line alone.
 - **Can one person be a father in one record and a mother in another?** We refuse it, since it's most
   likely a pair of swapped cells.
-- **Is "Abdelkarim" the same name as "Abdel Karim"?** We say no, so one doesn't find the other.
 - **Is `unpack` for programs or for people?** It gives each cell back exactly. So a name in someone
   else's file can run as a formula in a spreadsheet, or send control codes to a terminal. The other
   commands show a control code as �, and also a direction mark, which Arabic names may have.
@@ -30,8 +29,9 @@
 - `unpack` lists people in the order of the forest of fathers, and not in the table's.
 - `pack` replaces only an empty file, or one that begins as a packed family does. Any other file at
   `--out` has to be removed first.
-- An id wins over a name. A name matches whatever its case, its accents and the number of spaces
-  between its words. One that several people have is refused with a list of them.
+- An id is exact, and wins over a name. A name that several people match is refused with a list of
+  them. A query that has only spaces, hyphens and apostrophes matches no name.
+- In a name, look-alikes such as – and ʻ count as hyphens and apostrophes, and any space as a space.
 - Each pair of siblings that the two people descend from is one line. Two lines of the same kind are
   "double", and three "triple". Another equally short way up to the same sibling is shown as a detour.
 - "Half" is said only if both siblings' other parents are known. Otherwise it's "full or half".

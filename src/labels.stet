@@ -8,11 +8,12 @@
 // numbers or codes is saved as a series (series.stet).
 import cursor { Cursor }
 import leb128
+import parallel
 import printf
-import text_search
 import ./damage { Damage }
 import ./pedigree { Person }
 import ./series
+import ./spelling
 
 pub data Label { id: Text, name: Text }
 
@@ -81,29 +82,39 @@ pub fn Labels.with_id(self, id: Str) -> List<Person> {
   @everyone_who(person => @numbers[person] == number and @stems.get(person) == stem)
 }
 
-// Returns the people who have this whole name, apart from case, accents and spacing.
+// Returns the people who have this whole name, however it's spelled and spaced.
 pub fn Labels.with_name(self, name: Str) -> List<Person> {
-  wanted = search_words(name)
-  @with_words(name).filter(person => search_words(@name(person)) == wanted)
+  wanted = spelling.unspaced(name)
+  if wanted.is_empty() { return [] }
+  @everyone_named(spelling.unspaced, spelled => spelled == wanted)
 }
 
-// Returns the people whose names contain each word of the query, apart from case and accents.
+// Returns the people whose names have each word of the query.
 pub fn Labels.with_words(self, query: Str) -> List<Person> {
-  var people = List<Person>()
-  for index, word in search_words(query) {
-    // Only the dictionaries are searched as text. A person then costs three lookups.
-    firsts = @firsts.entries_with(word)
-    middles = @middles.entries_with(word)
-    lasts = @lasts.entries_with(word)
-    if index == 0 { people = @everyone_who(_ => true) }
-    people.retain(person => {
-      firsts[@firsts.codes[person]]
-        or middles[@middles.codes[person]]
-        or lasts[@lasts.codes[person]]
-    })
-  }
+  wanted = spelling.plain(query)
+  words = wanted.words().list()
+  if words.is_empty() { return [] }
+  @everyone_named(spelling.plain, spelled => words.all(word => spelling.has_word(spelled, word)))
+}
 
-  people
+// Respelling is the slow part, so it's done to the dictionaries and not to each person's name. Even
+// those can have an entry for everyone.
+fn Labels.everyone_named(
+  self,
+  respell: pure fn(Str) -> Text,
+  matches: fn(Str) -> Bool,
+) -> List<Person> {
+  firsts = parallel.map(@firsts.entries, entry => respell(entry))
+  middles = parallel.map(@middles.entries, entry => respell(entry))
+  lasts = parallel.map(@lasts.entries, entry => respell(entry))
+  var name = ""
+  @everyone_who(person => {
+    name.clear()
+    name.add(firsts[@firsts.codes[person]])
+    name.add(middles[@middles.codes[person]])
+    name.add(lasts[@lasts.codes[person]])
+    matches(name)
+  })
 }
 
 fn Labels.everyone_who(self, matches: fn(Person) -> Bool) -> List<Person> {
@@ -113,12 +124,6 @@ fn Labels.everyone_who(self, matches: fn(Person) -> Bool) -> List<Person> {
   }
 
   people
-}
-
-fn search_words(text: Str) -> List<Text> {
-  var words = List<Text>()
-  for word in text_search.fold(text).words() { words.push(word) }
-  words
 }
 
 pub spec fn Labels.saved(self) -> [u8] {
@@ -237,10 +242,6 @@ fn Column.of(texts: [Str]) -> Column {
 }
 
 fn Column.get(self, person: Person) -> Str { @entries[@codes[person]] }
-
-fn Column.entries_with(self, folded_word: Str) -> List<Bool> {
-  @entries.map(entry => text_search.fold(entry).contains(folded_word))
-}
 
 spec fn Column.saved(self) -> [u8] { saved_entries(@entries) + series.saved(@codes) }
 

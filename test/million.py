@@ -53,11 +53,20 @@ def check_relation(parents, first, second):
     assert explained == nearest, (first, second)
 
 
+def check_lookups(table):
+    ids = [row[0] for row in csv.reader(table.splitlines()) if row[1] == "Ali Elias Saab"]
+    found = kin("find", "big.kin", "alielias-saab").splitlines()
+    assert sorted(ids_in(line)[0] for line in found) == sorted(ids)
+    refusal = kin("relate", "big.kin", "Al-ielias Sa’ab", 1, exit_code=1)
+    assert f"{len(ids)} people are called" in refusal, refusal
+
+
 def check_made_up_family():
     table = kin("invent", SIZE)
     kin("pack", "-", "-o", "big.kin", table=table)
     assert os.path.getsize("big.kin") < 5.5 * SIZE
     assert sorted(kin("unpack", "big.kin").splitlines()) == sorted(table.splitlines())
+    check_lookups(table)
 
     parents = {row[0]: row[2:] for row in csv.reader(table.splitlines())}
     rng = random.Random(1)

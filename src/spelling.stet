@@ -1,0 +1,39 @@
+// Compares names as people type them. Case, accents, hyphens and apostrophes count for nothing.
+import text_search
+
+// Returns the text without all of those, and with a plain space for each space of any kind.
+pub fn plain(text: Str) -> Text {
+  var kept = ""
+  kept.reserve(text.size)
+  for char in text_search.fold(text).chars {  // This has turned ’ into ', and a dash into -.
+    if char is '-' | '\'' { continue }
+    kept.push_char(if char.is_space() { ' ' } else { char })
+  }
+
+  kept
+}
+
+pub fn unspaced(text: Str) -> Text { plain(text).replace(" ", "") }
+
+// Whether the word is inside one of the name's words, or begins where one does and runs on into the
+// next ones. Both are plain.
+pub fn has_word(name: Str, word: Str) -> Bool {
+  if name.contains(word) { return true }
+  for at in 0..name.size {
+    if (at == 0 or name[at - 1] == ' ') and runs_on(name.bytes[at..], word) { return true }
+  }
+
+  false
+}
+
+// Whether the text begins with the word, once its spaces are skipped.
+fn runs_on(text: [u8], word: [u8]) -> Bool {
+  var matched = 0
+  for byte in text {
+    if byte == ' ' { continue }
+    if word.get(matched) != byte { break }
+    matched += 1
+  }
+
+  matched == word.size
+}
