@@ -247,6 +247,23 @@ test "a query with nothing left matches nobody, even someone with no name" with 
   })
 }
 
+test "a name's direction marks aren't shown, but unpack gives them back" with scenarios {
+  with_levantine(() => {
+    expect run_command("find f.kin عبدالله").stdout
+      == "عبد الله خوري [10], child of Elias Khoury [5] and Rima Yazbek [9]\n"
+    expect run_command("relate f.kin '\u{200f}نور خوري\u{200f}' 1")
+      == refusal(`nobody has the id or the name "نور خوري"`)
+    expect run_command("unpack f.kin").stdout.lines().sorted() == levantine.lines().sorted()
+  })
+}
+
+test "an id that's refused for its direction marks is shown with them" with scenarios {
+  with_levantine(() => {
+    expect run_command("relate f.kin \u{200f}10 1")
+      == refusal("nobody has the id or the name \"\u{fffd}10\"")
+  })
+}
+
 test "relate shows every equally close line" with scenarios {
   with_tool(() => {
     expect run_command("relate k.kin 'maya khoury' 'Lucia Khoury'").stdout == """
