@@ -36,7 +36,7 @@ test "a table comes back from its file" {
 
 const awkward: List<Text> = [
   "", "0", "07", ",", ";", "|", "\t", "\"", "\n", "\r\n", " ", "=", "é", "ن",
-]
+] + ["-", "'", "’", "\u{200f}", "\u{1b}"]  // A lookup or an answer leaves these out.
 
 // The brackets keep any spaces inside the cell, where they aren't dropped.
 fn awkward_text(edit rng: random.Rng) -> Text {

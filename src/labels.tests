@@ -60,10 +60,21 @@ test "a label is shown on one line, with its id" {
   expect Label { id: "7\n", name: "\u{1b}c" }.text() == "\u{fffd}c [7\u{fffd}]"
 }
 
+test "a name loses just the twelve direction marks, and an id loses nothing" {
+  marks = "\u{61c}\u{200e}\u{200f}\u{202a}\u{202b}\u{202c}\u{202d}\u{202e}\u{2066}\u{2067}\u{2068}\u{2069}"
+  for code in u32(0)..0x10000 {
+    char = Char.of(code) else continue
+    in_id = if char.is_unsafe_to_print() { "\u{fffd}" } else { "{char}" }
+    in_name = if marks.contains("{char}") { "" } else { in_id }
+    expect Label { id: "{char}", name: "a{char}b" }.text() == "a{in_name}b [{in_id}]"
+  }
+}
+
 test "a placeholder has ? or unknown, in any case, as its id or its whole name" {
   for cell in ["?", "unknown", "Unknown", "UNKNOWN", "unKNOwn"] {
     expect Label { id: cell, name: "Maya" }.is_placeholder()
     expect Label { id: "7", name: cell }.is_placeholder()
+    expect Label { id: "7", name: "\u{200f} {cell}\u{200f}" }.is_placeholder()
   }
 
   for cell in [

@@ -257,6 +257,36 @@ test "a name's direction marks aren't shown, but unpack gives them back" with sc
   })
 }
 
+// Returns all that the commands say, in answers and in refusals, with this around every name.
+fn transcript(around: Str) -> List<CommandResult> {
+  name = "{around}نور {around}خوري{around}"
+  var said = List<CommandResult>()
+  for rows in [
+    "1,{name},,\n1,,,",
+    "1,{name},1,",
+    "1,{name},,\n2,,1,1",
+    "1,{around}Unknown{around},,\n2,,1,",
+    "1,{name},,\n2,{around},,\n3,{name},1,2\n4,Maya{around},1,2",
+  ] {
+    packed = run_command("pack - -o m.kin", input: "id,name,father,mother\n{rows}")
+    if packed.exit_code != 0 { said.push(packed) }
+  }
+
+  for command in ["find m.kin '{name}'", "relate m.kin 3 maya", "relate m.kin '{name}' 4"] {
+    said.push(run_command(command))
+  }
+
+  said
+}
+
+test "direction marks in names change nothing that's said" with scenarios {
+  mark = each("\u{61c}", "\u{200f}", "\u{202b}\u{202c}", "\u{2067}\u{2069}")
+  with_tool(() => {
+    expect transcript(mark).map(said => said.exit_code) == [1, 1, 1, 1, 0, 0, 1]
+    expect transcript(mark) == transcript("")
+  })
+}
+
 test "an id that's refused for its direction marks is shown with them" with scenarios {
   with_levantine(() => {
     expect run_command("relate f.kin \u{200f}10 1")
