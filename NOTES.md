@@ -6,12 +6,10 @@
   shown. A direct ancestor who is closer still by a side line is shown by that side line alone.
 - **Can one person be a father in one record and a mother in another?** We refuse it, since it's most
   likely a pair of swapped cells.
-- **Is `unpack` for programs or for people?** It gives each cell back exactly. So a name in someone
-  else's file can run as a formula in a spreadsheet, or send control codes to a terminal. The other
-  commands show a control code as �, and also a direction mark, which Arabic names may have.
 
 ## Rules that must always hold
-1. The file gives back exactly the people, names and parents that we put in.
+1. The file gives back exactly the people, names and parents that we put in. However names are
+   matched or shown, `unpack` gives them back exactly as they were written.
 2. The ancestors that I'm shown are the nearest that we share, and none that's equally near is left out.
 3. Every step in a chain is a father or a mother that somebody recorded.
 4. An unknown parent never makes us relatives, and never makes us full or half relatives either.
@@ -21,7 +19,8 @@
 8. No file that's packed from now on has a placeholder as a parent.
 
 ## Other rules
-- A parent's id has to have a row. A placeholder that's nobody's parent is accepted.
+- A parent's id has to have a row. A placeholder that's nobody's parent is accepted. Direction
+  marks around a name don't keep it from being a placeholder.
 - Ids are unique and never empty, and their case counts. Spaces around a cell are dropped, and so
   are blank rows.
 - The table is UTF-8, separated by commas, semicolons, tabs or bars. Other columns are left out, with
@@ -32,6 +31,8 @@
 - An id is exact, and wins over a name. A name that several people match is refused with a list of
   them. A query that has only spaces, hyphens and apostrophes matches no name.
 - In a name, look-alikes such as – and ʻ count as hyphens and apostrophes, and any space as a space.
+- A refusal shows the name that was asked for without its direction marks, unless it would then be
+  someone's id.
 - Each pair of siblings that the two people descend from is one line. Two lines of the same kind are
   "double", and three "triple". Another equally short way up to the same sibling is shown as a detour.
 - "Half" is said only if both siblings' other parents are known. Otherwise it's "full or half".

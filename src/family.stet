@@ -16,6 +16,7 @@ import ./links { Links }
 import ./pedigree { Person, is_renumbering }
 import ./permutation
 import ./records { Records }
+import ./spelling
 
 const magic = "KIN"
 const version = 1
@@ -160,5 +161,13 @@ pub fn Family.identify(self, query: Str) -> Person {
   if people is [person] { return person }
 
   shown = people.first_items(max_namesakes_shown).map(person => @introduce(person))
-  fail Unidentified { query, matches: people.size, shown }
+
+  // The query is shown as a name, unless that would hide what keeps it from being an id.
+  name = spelling.without_direction_marks(query)
+  is_meant_as_id = people.is_empty() and not @labels.with_id(name).is_empty()
+  fail Unidentified {
+    query: if is_meant_as_id { query } else { name },
+    matches: people.size,
+    shown,
+  }
 }

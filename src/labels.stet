@@ -10,6 +10,7 @@ import cursor { Cursor }
 import leb128
 import parallel
 import printf
+import unicode
 import ./damage { Damage }
 import ./pedigree { Person }
 import ./series
@@ -20,12 +21,16 @@ pub data Label { id: Text, name: Text }
 // The file comes from someone else, so a name mustn't be able to add a line or drive the terminal.
 Label is Shown {
   fn text(self) -> Text {
-    printf.replace_control_chars(if @name.is_empty() { "[{@id}]" } else { "{@name} [{@id}]" })
+    name = spelling.without_direction_marks(@name)
+    printf.replace_control_chars(if name.is_empty() { "[{@id}]" } else { "{name} [{@id}]" })
   }
 }
 
 // Whether the row stands for anyone who isn't known, and not for one person.
-pub fn Label.is_placeholder(self) -> Bool { means_unknown(@id) or means_unknown(@name) }
+pub fn Label.is_placeholder(self) -> Bool {
+  name = unicode.trim_where(@name, char => char.is_space() or spelling.is_direction_mark(char))
+  means_unknown(@id) or means_unknown(name)
+}
 
 fn means_unknown(cell: Str) -> Bool { cell == "?" or cell.equals_no_case_ascii("unknown") }
 

@@ -1,7 +1,18 @@
-// Compares names as people type them. Case, accents, hyphens and apostrophes count for nothing.
+// What counts for nothing in a name, when it's shown or looked up.
 import text_search
 
-// Returns the text without all of those, and with a plain space for each space of any kind.
+// A phone puts these invisible marks around text that runs from right to left.
+pub fn is_direction_mark(char: Char) -> Bool {
+  char is '\u{61c}' | '\u{200e}' | '\u{200f}' | '\u{202a}'..='\u{202e}' | '\u{2066}'..='\u{2069}'
+}
+
+pub fn without_direction_marks(name: Str) -> Text {
+  if name.is_ascii() { return name }
+  Text.from_chars(name.chars.filter(char => not is_direction_mark(char)))
+}
+
+// Returns the text in lower case, without accents, direction marks, hyphens or apostrophes, and
+// with a plain space for each space of any kind.
 pub fn plain(text: Str) -> Text {
   var kept = ""
   kept.reserve(text.size)
