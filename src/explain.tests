@@ -66,6 +66,24 @@ test "a second chain of the same length is shown where it differs" {
     """
 }
 
+test "a descent that's less near comes last, with its detours, from whichever end it's asked" {
+  rows = "aF- bFc cpq pa- qa-"
+  chains = """
+      [b]
+        -> mother  [c]
+        -> father  [p]
+        -> father  [a]
+      or, just as near, from [c]
+        -> mother  [q]
+        -> father  [a]
+
+    """
+
+  also = "[F]\n\nAlso, though less near, as"
+  expect explained(rows, "a", "b").ends_with("{also} great-grandfather:\n{chains}")
+  expect explained(rows, "b", "a").ends_with("{also} great-grandchild:\n{chains}")
+}
+
 expect summary(["a", "b", "a", "b", "a", "b", "b"]) == "triple a, and as b by 4 lines"
 
 // ## The printed answer, read back and compared with a list of every chain

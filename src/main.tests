@@ -339,6 +339,33 @@ test "relate shows every equally close line" with scenarios {
   })
 }
 
+test "relate shows a direct descent even if a side line is nearer" with scenarios {
+  with_levantine(() => {
+    expect run_command("relate f.kin 'Abdelkarim Khoury' 'Maya Khoury'").stdout == """
+      Abdel Karim Khoury [3] is related to Maya Khoury [8] as uncle.
+
+      Nearest shared ancestors:
+        Youssef Khoury [1]
+        [2]
+
+      As uncle, through Youssef Khoury [1] and [2]:
+        Abdel Karim Khoury [3]
+          -> parents Youssef Khoury [1] and [2]
+        Maya Khoury [8]
+          -> mother  Salma El-Khoury [4]
+          -> parents Youssef Khoury [1] and [2]
+
+      Also, though less near, as great-great-grandfather:
+        Maya Khoury [8]
+          -> father  Samir Khoury [7]
+          -> father  Antoun Khoury [6]
+          -> father  Elias Khoury [5]
+          -> father  Abdel Karim Khoury [3]
+
+      """
+  })
+}
+
 test "relate never guesses who is meant" with scenarios {
   with_tool(() => {
     expect run_command("relate k.kin 19 Maya") == refusal(`nobody has the id or the name "Maya"`)
