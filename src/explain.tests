@@ -146,6 +146,21 @@ fn read_section(parents: [Parents], text: Str) -> Section {
   Section { term, ancestors: ids_in(lines[0]).sorted(), links: links.sorted() }
 }
 
+// The shortest chains from one of the two up to the other.
+fn descents(parents: [Parents], first: Person, second: Person) -> List<Meeting> {
+  var found = List<Meeting>()
+  for chain in samples.all_chains(parents, first) {
+    if chain.last() == second { found.push((chain, [second])) }
+  }
+
+  for chain in samples.all_chains(parents, second) {
+    if chain.last() == first { found.push(([first], chain)) }
+  }
+
+  fewest = found.map(((one, other)) => one.size + other.size).min()
+  found.filter(((one, other)) => one.size + other.size == fewest)
+}
+
 fn expect_explained(family: Family, parents: [Parents], first: Person, second: Person) {
   text = relation_between(family, family.identify("{first}"), family.identify("{second}"))
   meetings = samples.closest_meetings(parents, first, second)
@@ -158,14 +173,26 @@ fn expect_explained(family: Family, parents: [Parents], first: Person, second: P
   tops = Set.of(meetings.map(((one, _)) => one[one.size - 1]))
   expect ids_in(parts[1]).sorted() == tops.keys().sorted()
 
-  sections = parts[2..].map(part => read_section(parents, part))
+  // If one descends from the other, that's either one of the closest meetings or the last part.
+  var end = parts.size
+  direct = descents(parents, first, second)
+  if direct.any(descent => not meetings.has(descent)) {
+    end -= 1
+    descent = expected_section(parents, direct)
+    expect parts[end].starts_with("Also, though less near, as {descent.term}:\n")
+    expect read_section(parents, parts[end]).links == descent.links
+  }
+
+  sections = parts[2..end].map(part => read_section(parents, part))
   expected = meetings.group_by(siblings_in).map((_, group) => expected_section(parents, group))
   expect sections.size == expected.size and expected.all(section => sections.has(section))
   expect parts[0]
     == "[{first}] is related to [{second}] as {summary(sections.map(section => section.term))}."
 }
 
-test "what's printed for every pair in a tangled family is just their closest chains" (seed: u32) {
+test "what's printed for every pair in a tangled family is just their closest chains and any descent" (
+  seed: u32,
+) {
   parents = samples.tangled(seed, 12)
   var table = "id,name,father,mother\n"
   for id, links in parents {

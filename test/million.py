@@ -41,6 +41,8 @@ def check_relation(parents, first, second):
     least = min(totals.values())
     nearest = {person for person, total in totals.items() if total == least}
     assert sorted(ids_in(sections[0])) == sorted(nearest), (first, second)
+    is_farther = any(person in totals.keys() - nearest for person in (first, second))
+    assert sections[-1].startswith("Also, though less near") == is_farther, (first, second)
     explained = set()
     for section in sections[1:]:
         heading, *steps = section.splitlines()
@@ -86,6 +88,16 @@ def check_long_chain(row):
     assert not os.path.exists("loop.kin")
 
 
+def check_long_descent():
+    """The eldest is also the youngest's half brother, by their mother, 0."""
+    rows = "".join(f"{n},,{n - 1},\n" for n in range(2, SIZE))
+    table = f"{HEADER}0,,,\n1,,,0\n{rows}{SIZE},,{SIZE - 1},0\n"
+    kin("pack", "-", "-o", "chain.kin", table=table)
+    _, _, descent = kin("relate", "chain.kin", 1, SIZE).partition("Also, though less near, as ")
+    assert descent.startswith("999997th great-grandfather:") and descent.count("->") == SIZE - 1
+
+
 check_made_up_family()
+check_long_descent()
 check_long_chain(lambda n: f"{n},,{n - 1},\n")
 check_long_chain(lambda n: f"{n},,,{n - 1}\n" if n % 2 else f"{n},,{n - 1},\n")
