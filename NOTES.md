@@ -1,9 +1,6 @@
 # Notes
 
 ## Open questions
-- **What is "nearest"?** We count the parent links from both people up to the ancestor, and take the
-  smallest total. So a tie can mix kinds (first cousins, 2 + 2, and great-uncle, 1 + 3), and both are
-  shown. A direct ancestor who is closer still by a side line is shown by that side line alone.
 - **Can one person be a father in one record and a mother in another?** We refuse it, since it's most
   likely a pair of swapped cells.
 
@@ -17,6 +14,7 @@
 6. A record that makes someone their own ancestor is refused, through any mix of fathers and mothers.
 7. A file that was damaged on its way to me is refused, and never read as a different family.
 8. No file that's packed from now on has a placeholder as a parent.
+9. If one of us descends from the other, the answer always says so, and shows the chain.
 
 ## Other rules
 - A parent's id has to have a row. A placeholder that's nobody's parent is accepted. Direction
@@ -33,6 +31,8 @@
 - In a name, look-alikes such as – and ʻ count as hyphens and apostrophes, and any space as a space.
 - A refusal shows the name that was asked for without its direction marks, unless it would then be
   someone's id.
+- "Nearest" is the fewest links in all, from both people up to the ancestor. So a tie can mix kinds
+  (first cousins, 2 + 2, and great-uncle, 1 + 3), and both are shown.
 - Each pair of siblings that the two people descend from is one line. Two lines of the same kind are
   "double", and three "triple". Another equally short way up to the same sibling is shown as a detour.
 - "Half" is said only if both siblings' other parents are known. Otherwise it's "full or half".

@@ -26,14 +26,12 @@ pub fn relation_between(family: Family, first: Person, second: Person) -> Text {
 
   for index, line in lines {
     text.add("\nAs {terms[index]}, through {family.name(line.ancestors)}:\n")
-    if line.fork is some(fork) {
-      add_chains(edit text, family, one, fork.first, line.ancestors)
-      add_chains(edit text, family, other, fork.second, line.ancestors)
-    } else if line.ancestors == [first] {
-      add_chains(edit text, family, other, first)
-    } else {
-      add_chains(edit text, family, one, second)
-    }
+    add_line(edit text, family, one, other, line)
+  }
+
+  if relation.farther_descent(one, other) is some(line) {
+    text.add("\nAlso, though less near, as {line.kinship.term(role)}:\n")
+    add_line(edit text, family, one, other, line)
   }
 
   text
@@ -74,6 +72,17 @@ fn repeated(term: Str, count: Int) -> Text {
     2 => "double {term}"
     3 => "triple {term}"
     else => "{term} by {count} lines"
+  }
+}
+
+fn add_line(edit text: Text, family: Family, one: Ancestry, other: Ancestry, line: Line) {
+  if line.fork is some(fork) {
+    add_chains(edit text, family, one, fork.first, line.ancestors)
+    add_chains(edit text, family, other, fork.second, line.ancestors)
+  } else if line.ancestors == [one.person] {
+    add_chains(edit text, family, other, one.person)
+  } else {
+    add_chains(edit text, family, one, other.person)
   }
 }
 

@@ -97,3 +97,20 @@ pub proof fn no_close_line_is_left_out(first: Ancestry, second: Ancestry, meetin
     )
   }
 }
+
+// If either of the two descends from the other, there's a direct line, however near it is.
+pub proof fn no_descent_is_hidden(first: Ancestry, second: Ancestry, chain: [Person]) {
+  require are_comparable(first, second)
+  require is_chain(first.family, chain, first.person, second.person)
+    or is_chain(second.family, chain, second.person, first.person)
+
+  claim if lines(first, second) returns shown and farther_descent(first, second) returns also {
+    also is not none or any line in shown { line.fork is none }
+  }
+
+  if is_chain(first.family, chain, first.person, second.person) {
+    ancestry.no_ancestor_is_missed(first, chain, second.person)
+  } else {
+    ancestry.no_ancestor_is_missed(second, chain, first.person)
+  }
+}

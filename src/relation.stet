@@ -101,6 +101,23 @@ pub fn lines(first: Ancestry, second: Ancestry) -> List<Line> {
   sorted
 }
 
+// Returns the direct line from one of the two to the other, if there is one and `lines` leaves it
+// out.
+pub fn farther_descent(first: Ancestry, second: Ancestry) -> Line? {
+  claim if result is some(line) {
+    line.ancestors is [top]
+      and line.fork is none
+      and (top == first.person or top == second.person)
+      and is_named(line.kinship, first, second, top)
+      and not is_nearest(first, second, top)
+  }
+
+  top = if second.ancestors.has(first.person) { first.person } else { second.person }
+  if not first.ancestors.has(top) or nearest(first, second).has(top) { return none }
+  kinship = Kinship.of(first.get(top).distance, second.get(top).distance)
+  Line { kinship, ancestors: [top], fork: none }
+}
+
 // Returns the lines that this ancestor heads. A couple's line is headed by the father.
 fn lines_of(first: Ancestry, second: Ancestry, ancestor: Person) -> List<Line> {
   proved require are_comparable(first, second) and is_nearest(first, second, ancestor)
