@@ -1,8 +1,7 @@
 # Notes
 
 ## Open questions
-- **Can one person be a father in one record and a mother in another?** We refuse it, since it's most
-  likely a pair of swapped cells.
+None.
 
 ## Rules that must always hold
 1. The file gives back exactly the people, names and parents that we put in. However names are
@@ -19,6 +18,7 @@
 ## Other rules
 - A parent's id has to have a row. A placeholder that's nobody's parent is accepted. Direction
   marks around a name don't keep it from being a placeholder.
+- Someone who is a father in one record and a mother in another is refused.
 - Ids are unique and never empty, and their case counts. Spaces around a cell are dropped, and so
   are blank rows.
 - The table is UTF-8, separated by commas, semicolons, tabs or bars. Other columns are left out, with
