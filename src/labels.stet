@@ -21,8 +21,10 @@ pub data Label { id: Text, name: Text }
 // The file comes from someone else, so a name mustn't be able to add a line or drive the terminal.
 Label is Shown {
   fn text(self) -> Text {
-    name = spelling.without_direction_marks(@name)
-    printf.replace_control_chars(if name.is_empty() { "[{@id}]" } else { "{name} [{@id}]" })
+    var text = spelling.without_direction_marks(@name)
+    if not text.is_empty() { text.push(' ') }
+    text.add("[{@id}]")
+    printf.replace_control_chars(text)
   }
 }
 
