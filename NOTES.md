@@ -9,6 +9,7 @@ None.
 2. The ancestors that I'm shown are the nearest that we share, and none that's equally near is left out.
 3. Every step in a chain is a father or a mother that somebody recorded.
 4. An unknown parent never makes us relatives, and never makes us full or half relatives either.
+   A stand-in row that's in a packed file counts as a known parent, as README.md says.
 5. The cousinship that I'm told is the one that the chains show.
 6. A record that makes someone their own ancestor is refused, through any mix of fathers and mothers.
 7. A file that was damaged on its way to me is refused, and never read as a different family.
