@@ -15,6 +15,9 @@ None.
 7. A file that was damaged on its way to me is refused, and never read as a different family.
 8. No file that's packed from now on has a placeholder as a parent.
 9. If one of us descends from the other, the answer always says so, and shows the chain.
+10. A merge loses nobody, and never drops or changes a recorded parent without telling me.
+11. Every parent in the merged family was recorded for that person by one of the two sides.
+12. Merging the same THEIRS into the result again, with the same options, changes nobody.
 
 ## Other rules
 - A parent's id has to have a row. A placeholder that's nobody's parent is accepted. Direction
@@ -42,3 +45,21 @@ None.
 - The exit code is 0 for any answer, including "no shared ancestor", 1 for a refusal, a file that
   can't be read, used or written or a `find` with no match, and 2 for a wrong command line.
 - The checksum catches accidents. It doesn't show who wrote a file.
+
+### Merging
+- Refused: an `--ids` with an empty cell, or with a `theirs` that's repeated or has no row in THEIRS,
+  and any options that give two of their people one id. So is a `--prefix` that begins with a space,
+  since `pack` would drop it. `--ids` is read like any table, but its other columns get no warning.
+- Each side has to pass `pack`'s checks by itself, even if `--prefer` would drop the link at fault, and
+  so does the merged family. A parent with no row is never renamed, and isn't counted as in both.
+- A name that has only direction marks and spaces is shown as empty, so it counts as empty.
+- The report's lines follow the rows of THEIRS, or its `unpack` order, and for one person go name,
+  father, mother. Only a settled one ends with the side that's kept. All through the report, people
+  have their new ids, and our name for them if we have one, even if theirs is kept.
+- An added person is "perhaps recorded twice" if, in the merged family, one of ours has the same
+  father, the same mother and an agreeing name. The name and at least one parent must be known. Of
+  several of ours, the first in `unpack` order is given.
+- A refusal writes no file, and prints a report only if a disagreement is unsettled. OUT is replaced
+  only once the report has been printed, so a report that can't be printed stops the merge.
+- `merge` replaces what `pack` would, which includes OURS and a packed THEIRS. Merges into one file
+  take turns. `pack` doesn't wait for them.
