@@ -1,9 +1,9 @@
 // Reads the table that a family keeps by hand: CSV with the columns id, name, father and mother.
-import csv
 import printf
 import unicode
 import ./labels { Label }
 import ./pedigree { Parents, Pedigree, Person, Side }
+import ./sheet { Sheet }
 
 pub const columns: List<Text> = ["id", "name", "father", "mother"]
 
@@ -73,7 +73,7 @@ pub fn checked(take parents: List<Parents>, label: fn(Person) -> Label) -> Pedig
 
 // A parent's row may come after their child's, so this reads the text twice.
 pub fn Records.parse(text: Str) -> Records {
-  sheet = Sheet.of(text)
+  sheet = Sheet.of(text, columns)
   var labels = List<Label>(), people = Map<Text, Person>()
   each_row(sheet, row => {
     if row.id.is_empty() { fail Problem.missing_id(row.line) }
@@ -143,7 +143,7 @@ LeftOut is Shown {
 
 // Spreadsheets write columns that have neither a heading nor contents, and those don't count.
 pub fn other_columns(text: Str) -> List<LeftOut> {
-  sheet = Sheet.of(text)
+  sheet = Sheet.of(text, columns)
   var is_used = sheet.headings.map(heading => not heading.is_empty())
   if is_used.has(false) {
     sheet.each_row((_, cells) => {
@@ -173,66 +173,4 @@ fn each_row(sheet: Sheet, visit: fn(Row) fails Problem) {
     father: unicode.trim(cells[places[2]]),
     mother: unicode.trim(cells[places[3]]),
   }))
-}
-
-// A table in strict CSV, whose first row has been read. Its headings are in lower case.
-type Sheet { text: Text, separator: csv.Separator, headings: List<Text> }
-
-const separators: List<csv.Separator> = [',', ';', '\t', '|']
-const bytes_sampled = 1 << 16  // This saves repairing a large table once for each separator.
-
-// The separator is the one that finds our headings. The other rows may hold any text, so they
-// have no say.
-fn Sheet.of(text: Str) -> Sheet {
-  separator = separators.max_by(candidate => columns_found(text, candidate))
-    else panic("there are separators")
-
-  strict = repaired(text, separator)
-  var reader = csv.reader(strict, separator)
-  headings = read_headings(edit reader)
-  if columns.any(name => headings.count(heading => heading == name) > 1) {
-    fail csv.ParseError { line: reader.line, kind: :duplicate_column }
-  }
-
-  Sheet { text: strict, separator, headings }
-}
-
-fn columns_found(text: Str, separator: csv.Separator) -> Int {
-  sample = repaired(text.first_bytes(bytes_sampled), separator)
-  var reader = csv.reader(sample, separator)
-  headings = read_headings(edit reader) catch _ { return 0 }
-  columns.count(name => headings.has(name))
-}
-
-// Drops the spaces around quoted cells. It's much quicker to look for a quote first.
-fn repaired(text: Str, separator: csv.Separator) -> Text {
-  if not text.has('"') { return text }
-  csv.repair(text, separator, csv.Leniency { trim_around_quotes: true })
-}
-
-fn read_headings(edit reader: csv.Reader) -> List<Text> {
-  if not next_row(edit reader) { return [] }
-  reader.row.map(cell => unicode.trim(cell).lower_ascii())
-}
-
-// Skips rows that are blank, as spreadsheets write them. Returns false at the end.
-fn next_row(edit reader: csv.Reader) -> Bool {
-  while reader.next() {
-    if not reader.row.all(cell => cell.is_blank()) { return true }
-  }
-
-  false
-}
-
-// Passes on each later row's line number and cells, of which there's one for each heading.
-fn Sheet.each_row<E>(self, visit: fn(Size, [Text]) fails E) {
-  var reader = csv.reader(@text, @separator)
-  _ = read_headings(edit reader)
-  while next_row(edit reader) {
-    if reader.row.size != @headings.size {
-      fail csv.ParseError { line: reader.line, kind: :wrong_cell_count }
-    }
-
-    visit(reader.line, reader.row)
-  }
 }
