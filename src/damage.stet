@@ -9,6 +9,7 @@ pub table Damage | message: Str {
   unbalanced     | "the parentheses of a forest don't match"
   not_one_to_one | "its two forests aren't tied together one to one"
   bad_label      | "a name or an id can't be read"
+  bad_id         | "an id is empty, or two people have the same one"
 }
 
 Damage is Shown {

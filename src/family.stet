@@ -9,6 +9,7 @@
 import crc
 import csv
 import cursor
+import parallel
 import printf
 import ./damage { Damage }
 import ./labels { Label, Labels }
@@ -107,6 +108,15 @@ pub fn Family.decode(bytes: [u8]) -> Family fails Damage {
   labels = Labels.read(edit input, size)
   if not input.is_at_end() { fail :other_format }
   Family { links, labels }
+}
+
+// Lists people in the order of `to_csv`. It refuses a placeholder as a parent, even in an old file.
+pub fn Family.records(self) -> Records {
+  people = List.filled_by(@links.size(), person => u32(person))
+  Records.of(
+    parallel.map(people, person => @labels.get(person)),
+    parallel.map(people, person => @links.parents(person)),
+  )
 }
 
 // Returns the table that `Records.parse` reads.

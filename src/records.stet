@@ -71,8 +71,21 @@ pub fn checked(take parents: List<Parents>, label: fn(Person) -> Label) -> Pedig
   }
 }
 
-// A parent's row may come after their child's, so this reads the text twice.
-pub fn Records.parse(text: Str) -> Records {
+pub fn Records.of(take labels: List<Label>, take parents: List<Parents>) -> Records fails Problem {
+  // This comes first, since a placeholder is often both a father and a mother too.
+  if placeholder_parent(parents, labels) is some(person) {
+    fail Problem.placeholder_parent(labels[person])
+  }
+
+  Records { pedigree: checked(parents, person => labels[person]), labels }
+}
+
+pub fn Records.parse(text: Str) -> Records { parse_with_outsiders(text, _ => none).0 }
+
+// Accepts a parent who has no row, if `outsider` knows their id. Such people come last, with no
+// parents of their own. Also returns the number of rows.
+pub fn parse_with_outsiders(text: Str, outsider: fn(Str) -> Label?) -> (Records, Size) {
+  // A parent's row may come after their child's, so this reads the text twice.
   sheet = Sheet.of(text, columns)
   var labels = List<Label>(), people = Map<Text, Person>()
   each_row(sheet, row => {
@@ -84,16 +97,20 @@ pub fn Records.parse(text: Str) -> Records {
 
   var parents = List<Parents>()
   each_row(sheet, row => {
+    for id in [row.father, row.mother] {
+      if outsider(id) is some(label) and not people.has(id) {
+        people[id] = u32(labels.size)
+        labels.push(label)
+      }
+    }
+
     father = find_parent(people, row.father, :father, row.line)
     parents.push(Parents { father, mother: find_parent(people, row.mother, :mother, row.line) })
   })
 
-  // This comes first, since a placeholder is often both a father and a mother too.
-  if placeholder_parent(parents, labels) is some(person) {
-    fail Problem.placeholder_parent(labels[person])
-  }
-
-  Records { pedigree: checked(parents, person => labels[person]), labels }
+  rows = parents.size
+  parents.grow_to(labels.size, Parents {})
+  (Records.of(labels, parents), rows)
 }
 
 fn placeholder_parent(parents: [Parents], labels: [Label]) -> Person? {

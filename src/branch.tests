@@ -1,0 +1,37 @@
+import ./pedigree { Parents }
+
+const heading = "id,name,father,mother\n"
+
+fn packed(rows: Str) -> List<u8> { Family.of(Records.parse(heading + rows)).encode() }
+
+fn beside_ours(rows: Str) -> Branch {
+  Branch.parse(heading + rows, Branch.unpack(packed("1,Elias,,\n2,Nadia,1,\n3,Unknown,1,\n")))
+}
+
+test "a packed branch lists its people as unpack does" {
+  branch = Branch.unpack(packed("c,Maya,a,b\nb,Nadia,,\na,Elias,,\n"))
+  expect branch.records.labels.map(label => label.text()) == ["Nadia [b]", "Elias [a]", "Maya [c]"]
+  expect branch.records.pedigree.parents[2] == Parents { father: 1, mother: 0 }
+  expect branch.people == Map.of_pairs([("b", 0), ("a", 1), ("c", 2)])
+}
+
+test "a parent with no row is one of ours, but a row comes first" {
+  branch = beside_ours("8,Maya,1,2\n9,Rima,,2\n1,Pedro,,\n")
+  expect branch.records.labels.map(label => label.text())
+    == ["Maya [8]", "Rima [9]", "Pedro [1]", "Nadia [2]"]
+  expect branch.records.pedigree.parents
+    == [Parents { father: 2, mother: 3 }, Parents { mother: 3 }, Parents {}, Parents {}]
+  expect branch.people.keys() == ["8", "9", "1"]
+}
+
+test "a parent with no row is checked like any other" {
+  expect beside_ours("8,Maya,01,\n") fails records.Problem.no_such_parent(2, :father, "01")
+  expect beside_ours("8,Maya,3,\n") fails records.Problem.placeholder_parent(_)
+  expect beside_ours("8,Maya,1,1\n") fails records.Problem.father_and_mother(_)
+}
+
+test "a forged file with an empty or a repeated id is refused" {
+  labels = [Label { id: "1", name: "Elias" }, Label { id: each("", "1"), name: "Maya" }]
+  forged = Family.of(Records.of(labels, [Parents {}, Parents {}])).encode()
+  expect Branch.unpack(forged) fails Damage.bad_id
+}
