@@ -1,8 +1,5 @@
 import ./pedigree { Parents }
-
-const heading = "id,name,father,mother\n"
-
-fn packed(rows: Str) -> List<u8> { Family.of(Records.parse(heading + rows)).encode() }
+import ./samples { heading, packed }
 
 fn beside_ours(rows: Str) -> Branch {
   Branch.parse(heading + rows, Branch.unpack(packed("1,Elias,,\n2,Nadia,1,\n3,Unknown,1,\n")))

@@ -181,8 +181,12 @@ pub fn other_columns(text: Str) -> List<LeftOut> {
 
 type Row { line: Size, id: Str, name: Str, father: Str, mother: Str }
 
+pub fn places_of(names: [Text], sheet: Sheet) -> List<Size> fails Problem {
+  names.map(name => sheet.headings.find(name) else fail Problem.missing_column(name))
+}
+
 fn each_row(sheet: Sheet, visit: fn(Row) fails Problem) {
-  places = columns.map(name => sheet.headings.find(name) else fail Problem.missing_column(name))
+  places = places_of(columns, sheet)
   sheet.each_row((line, cells) => visit(Row {
     line,
     id: unicode.trim(cells[places[0]]),

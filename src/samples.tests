@@ -1,7 +1,11 @@
 // Families for the other tests.
 import random
+import ./branch { Branch }
+import ./family { Family }
 import ./links { Links }
+import ./matching { Matching, Renaming }
 import ./pedigree { Parents, Pedigree, Person }
+import ./records { Records }
 
 // Returns a family in no particular order, with some unknown parents and many marriages between
 // relatives, even of different generations.
@@ -63,4 +67,16 @@ pub fn linked(plain: [Parents]) -> (Links, List<Parents>) {
   }
 
   (links, renumbered)
+}
+
+pub const heading = "id,name,father,mother\n"
+
+pub fn packed(rows: Str) -> List<u8> { Family.of(Records.parse(heading + rows)).encode() }
+
+// Matches two tables, which are given without their headings, as are the rows of --ids.
+pub fn matched(our_rows: Str, their_rows: Str, prefix: Str = "", ids: Str = "") -> Matching {
+  ours = Branch.unpack(packed(our_rows))
+  theirs = Branch.parse(heading + their_rows, ours)
+  listed = matching.parse_listed("theirs,ours\n{ids}")
+  Matching.of(ours, theirs, Renaming { prefix, listed })
 }

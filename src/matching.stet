@@ -1,0 +1,114 @@
+// Who is who in a merge. Once their people have been given new ids, one id is one person.
+import printf
+import unicode
+import ./branch { Branch }
+import ./labels { Label }
+import ./pedigree { Person, Side }
+import ./records { Records }
+import ./sheet { Sheet }
+
+pub type Source = ours | theirs
+
+// `listed` is the --ids table, from their id to the new one.
+pub data Renaming { prefix: Text = "", listed: Map<Text, Text> = Map() }
+
+pub type Problem =
+  | empty_cell(line: Size)
+  | listed_twice(line: Size, id: Text)
+  | not_theirs(id: Text)
+  | spaced_prefix
+  | same_id(first: Label, second: Label, id: Text)
+
+Problem is Shown {
+  fn text(self) -> Text {
+    match self {
+      :empty_cell(line) => "line {line}: a cell is empty"
+      :listed_twice(line, id) => "line {line}: their id {quoted(id)} is already listed"
+      :not_theirs(id) => "--ids lists {quoted(id)}, but none of their people has that id"
+      :spaced_prefix => "--prefix can't begin with a space, since an id can't"
+      :same_id(first, second, id) => "their {first} and {second} would both get the id {quoted(id)}"
+    }
+  }
+}
+
+fn quoted(id: Str) -> Text { "\"{printf.replace_control_chars(id)}\"" }
+
+const columns: List<Text> = ["theirs", "ours"]
+
+// Reads the --ids table.
+pub fn parse_listed(text: Str) -> Map<Text, Text> {
+  sheet = Sheet.of(text, columns)
+  places = records.places_of(columns, sheet)
+  var listed = Map<Text, Text>()
+  sheet.each_row((line, cells) => {
+    (theirs, ours) = (unicode.trim(cells[places[0]]), unicode.trim(cells[places[1]]))
+    if theirs.is_empty() or ours.is_empty() { fail Problem.empty_cell(line) }
+    if listed.has(theirs) { fail Problem.listed_twice(line, theirs) }
+    listed[theirs] = ours
+  })
+
+  listed
+}
+
+// Numbers the people of the merged family. Ours keep their numbers, and those who are added follow.
+// Their people's own numbers are called rows here.
+pub type Matching {
+  pub readonly ours: Records,
+  pub readonly theirs: Branch,
+  pub readonly renaming: Renaming,
+  pub readonly ids: List<Text>,       // by person
+  pub readonly rows: List<Person?>,   // by person, if they have one
+  pub readonly people: List<Person>,  // by row, and then for the parents who have none
+}
+
+pub fn Matching.of(take ours: Branch, take theirs: Branch, take renaming: Renaming) -> Matching {
+  if renaming.prefix.chars.first() is some(char) and char.is_space() { fail Problem.spaced_prefix }
+  for id, _ in renaming.listed {
+    if not theirs.people.has(id) { fail Problem.not_theirs(id) }
+  }
+
+  var numbers = ours.people, people = List<Person>()
+  for row, label in theirs.records.labels {
+    id = if row < theirs.people.size { renaming.new_id(label.id) } else { label.id }
+    unused = u32(numbers.size)
+    people.push(numbers.get_or_insert(id, unused))
+  }
+
+  ids = numbers.keys()
+  var rows = List<Person?>.filled(ids.size, none)
+  for row, person in people[..theirs.people.size] {
+    if rows[person] is some(first) {
+      fail Problem.same_id(theirs.records.labels[first], theirs.records.labels[row], ids[person])
+    }
+
+    rows[person] = u32(row)
+  }
+
+  Matching { ours: ours.records, theirs, renaming, ids, rows, people }
+}
+
+fn Renaming.new_id(self, id: Str) -> Text { @listed.get(id) else "{@prefix}{id}" }
+
+// The people who have a row of theirs, in the order of those rows.
+pub fn Matching.in_their_order(self) -> [Person] { @people[..@theirs.people.size] }
+
+pub fn Matching.is_ours(self, person: Person) -> Bool { person < @ours.labels.size }
+
+pub fn Matching.is_listed(self, person: Person) -> Bool {
+  @rows[person] is some(row) and @renaming.listed.has(@theirs.records.labels[row].id)
+}
+
+// It's empty if that branch doesn't have the person.
+pub fn Matching.name(self, source: Source, person: Person) -> Str {
+  match source {
+    :ours => if @is_ours(person) { @ours.labels[person].name } else { "" }
+    :theirs => if @rows[person] is some(row) { @theirs.records.labels[row].name } else { "" }
+  }
+}
+
+pub fn Matching.parent(self, source: Source, person: Person, side: Side) -> Person? {
+  match source {
+    :ours => (try @ours.pedigree.parents.get(person)).on(side)
+    :theirs => @people[try @theirs.records.pedigree.parents[try @rows[person]].on(side)]
+  }
+}
