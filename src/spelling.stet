@@ -11,6 +11,11 @@ pub fn without_direction_marks(name: Str) -> Text {
   Text.from_chars(name.chars.filter(char => not is_direction_mark(char)))
 }
 
+// Whether the name is shown as nothing.
+pub fn is_blank(name: Str) -> Bool {
+  name.chars.all(char => char.is_space() or is_direction_mark(char))
+}
+
 // Returns the text in lower case, without accents, direction marks, hyphens or apostrophes, and
 // with a plain space for each space of any kind.
 pub fn plain(text: Str) -> Text {

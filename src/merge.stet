@@ -1,0 +1,78 @@
+// Joins two branches' records, once it's known who is who.
+import ./labels { Label }
+import ./matching { Matching, Source }
+import ./pedigree { Parents, Person, Side }
+import ./records { Records }
+import ./spelling
+
+pub type Topic = name | parent(Side)
+
+// `kept` is none if nothing settles it.
+pub data Disagreement { person: Person, topic: Topic, kept: Source? }
+
+// At least one of them is unsettled.
+pub data Unsettled { disagreements: List<Disagreement> }
+
+// People are numbered as in the matching.
+pub type Merged { pub readonly records: Records, pub readonly settled: List<Disagreement> }
+
+pub fn Merged.of(matching: Matching, prefer: Source?) -> Merged {
+  disagreements =
+    matching.in_their_order().flat_map(person => disagreements_over(person, matching, prefer))
+
+  if disagreements.any(disagreement => disagreement.kept is none) {
+    fail Unsettled { disagreements }
+  }
+
+  preferred = prefer else :ours
+  labels = List.filled_by(matching.ids.size, person => Label {
+    id: matching.ids[person],
+    name: kept_name(u32(person), matching, preferred),
+  })
+
+  parents = List.filled_by(matching.ids.size, person => Parents {
+    father: kept_parent(u32(person), :father, matching, preferred),
+    mother: kept_parent(u32(person), :mother, matching, preferred),
+  })
+
+  Merged { records: Records.of(labels, parents), settled: disagreements }
+}
+
+fn disagreements_over(person: Person, matching: Matching, prefer: Source?) -> List<Disagreement> {
+  var found = List<Disagreement>()
+  if names_clash(matching.name(:ours, person), matching.name(:theirs, person)) {
+    // It may be two babies with one id, so --prefer isn't enough.
+    kept: Source? = if matching.is_listed(person) { prefer else :ours } else { none }
+    found.push(Disagreement { person, topic: :name, kept })
+  }
+
+  for side in Side.all {
+    ours = matching.parent(:ours, person, side) else continue
+    theirs = matching.parent(:theirs, person, side) else continue
+    if ours != theirs {
+      found.push(Disagreement { person, topic: :parent(side), kept: prefer })
+    }
+  }
+
+  found
+}
+
+fn names_clash(ours: Str, theirs: Str) -> Bool {
+  if ours == theirs or spelling.is_blank(ours) or spelling.is_blank(theirs) { return false }
+  spelling.unspaced(ours) != spelling.unspaced(theirs)
+}
+
+fn kept_name(person: Person, matching: Matching, preferred: Source) -> Str {
+  (ours, theirs) = (matching.name(:ours, person), matching.name(:theirs, person))
+  if not matching.is_ours(person) { return theirs }
+  if spelling.is_blank(theirs) { return ours }
+  if spelling.is_blank(ours) or preferred is :theirs { theirs } else { ours }
+}
+
+fn kept_parent(person: Person, side: Side, matching: Matching, preferred: Source) -> Person? {
+  (ours, theirs) = (matching.parent(:ours, person, side), matching.parent(:theirs, person, side))
+  match preferred {
+    :ours => ours else theirs
+    :theirs => theirs else ours
+  }
+}
