@@ -13,6 +13,23 @@ pub data Disagreement { person: Person, topic: Topic, kept: Source? }
 // At least one of them is unsettled.
 pub data Unsettled { disagreements: List<Disagreement> }
 
+Unsettled is Shown {
+  fn text(self) -> Text {
+    unsettled = @disagreements.filter(disagreement => disagreement.kept is none)
+    var text = "the two sides disagree, so nothing was merged."
+    if unsettled.any(disagreement => disagreement.topic is :name) {
+      text.add("\nTo settle a name, list that person in --ids: with our id if it's one person, ")
+      text.add("or with a new id if it's two.")
+    }
+
+    if unsettled.any(disagreement => disagreement.topic is :parent(_)) {
+      text.add("\nTo settle the parents, give --prefer ours or --prefer theirs.")
+    }
+
+    text
+  }
+}
+
 // People are numbered as in the matching.
 pub type Merged { pub readonly records: Records, pub readonly settled: List<Disagreement> }
 
