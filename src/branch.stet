@@ -1,4 +1,5 @@
 // What one side of a merge has recorded. Each side has to pass `pack`'s checks by itself.
+import printf
 import ./damage { Damage }
 import ./family { Family }
 import ./labels { Label }
@@ -14,9 +15,23 @@ pub fn Branch.unpack(bytes: [u8]) -> Branch {
   Branch { people: by_id(everyone.labels), records: everyone }
 }
 
+pub type NoSuchParent { line: Size, id: Text }
+
+NoSuchParent is Shown {
+  fn text(self) -> Text {
+    "line {@line}: neither this table nor OURS has the id \"{printf.replace_control_chars(@id)}\""
+  }
+}
+
 // A parent with no row is the person of ours who has exactly that id.
 pub fn Branch.parse(text: Str, ours: Branch) -> Branch {
-  (everyone, rows) = records.parse_with_outsiders(text, id => ours.label(id))
+  (everyone, rows) = records.parse_with_outsiders(
+    text,
+    id => ours.label(id),
+  ) catch records.Problem.no_such_parent(line, _, id) {
+    fail NoSuchParent { line, id }
+  }
+
   Branch { people: by_id(everyone.labels[..rows]), records: everyone }
 }
 

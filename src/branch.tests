@@ -22,7 +22,7 @@ test "a parent with no row is one of ours, but a row comes first" {
 }
 
 test "a parent with no row is checked like any other" {
-  expect beside_ours("8,Maya,01,\n") fails records.Problem.no_such_parent(2, :father, "01")
+  expect beside_ours("8,Maya,01,\n") fails NoSuchParent { line: 2, id: "01" }
   expect beside_ours("8,Maya,3,\n") fails records.Problem.placeholder_parent(_)
   expect beside_ours("8,Maya,1,1\n") fails records.Problem.father_and_mother(_)
 }

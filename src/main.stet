@@ -2,25 +2,37 @@
 import cli
 import error
 import io
+import ./branch { Branch }
 import ./explain
 import ./family { Family, signature }
 import ./inspect
 import ./invent
+import ./matching { Matching, Renaming }
+import ./merge { Merged, Unsettled }
 import ./records { Records }
+import ./report
 
 // Keeps a family tree in a small file, and explains how any two members are related.
 type Command =
-  | pack(table: cli.FileOrDash, Pack)                    // pack a CSV of id,name,father,mother
-  | unpack(family: cli.File)                             // print a packed family as CSV
-  | relate(family: cli.File, first: Text, second: Text)  // explain a kinship, given ids or names
-  | find(family: cli.File, words: Words)                 // list the names that have these words
-  | inspect(family: cli.File)                            // show where a file's bytes go
-  | invent(people: u32, Invent)                          // print a made-up family as CSV
+  | pack(table: cli.FileOrDash, Pack)                     // pack a CSV of id,name,father,mother
+  | unpack(family: cli.File)                              // print a packed family as CSV
+  | merge(ours: cli.File, theirs: cli.FileOrDash, Merge)  // add another branch's file or table
+  | relate(family: cli.File, first: Text, second: Text)   // explain a kinship, given ids or names
+  | find(family: cli.File, words: Words)                  // list the names that have these words
+  | inspect(family: cli.File)                             // show where a file's bytes go
+  | invent(people: u32, Invent)                           // print a made-up family as CSV
 
 type Words = List<Text> where it.size > 0
 
 data Pack {
   out: cli.File,  // where to save the family
+}
+
+data Merge {
+  out: cli.File,             // where to save the merged family, which may be OURS
+  prefix: Text = "",         // put this in front of their ids, unless --ids lists them
+  ids: cli.File?,            // a CSV of theirs,ours, which gives some of their people new ids
+  prefer: matching.Source?,  // whose parent to keep if they differ, and whose name
 }
 
 data Invent {
@@ -29,6 +41,11 @@ data Invent {
 
 Command is cli.Cli
 Pack is cli.Cli { out as "-o --out" }
+
+Merge is cli.Cli {
+  out as "-o --out", prefix as "--prefix TEXT", ids as "--ids TABLE", prefer as "--prefer"
+}
+
 Invent is cli.Cli
 
 fn pack(table: Path?, out: Path) {
@@ -44,11 +61,9 @@ fn pack(table: Path?, out: Path) {
     fail error.other("--out would overwrite the table")
   }
 
-  text = io.reader_or_stdin(table).read_all().into_text()
-    else fail error.other("the table isn't in UTF-8")
-
+  text = table_text(io.reader_or_stdin(table).read_all())
   family = Family.of(Records.parse(text))
-  for column in records.other_columns(text) { io.print_error("{column}") }
+  warn_of_other_columns(text)
 
   bytes = family.encode()
   if not may_replace(out) {
@@ -60,11 +75,69 @@ fn pack(table: Path?, out: Path) {
   io.print_error("Packed {people} into {bytes.size.with_commas()} bytes.")
 }
 
+fn table_text(take bytes: List<u8>) -> Text {
+  bytes.into_text() else fail error.other("the table isn't in UTF-8")
+}
+
+fn warn_of_other_columns(text: Str) {
+  for column in records.other_columns(text) { io.print_error("{column}") }
+}
+
 // A table that's piped in has no path to compare with --out, so this goes by what would be lost.
 fn may_replace(path: Path) -> Bool {
   stat = io.stat(path) else return true
   if stat.kind is not :file or stat.size == 0 { return true }
   io.open(path).read_exact(0, signature.size) == signature
+}
+
+fn merge_files(our_file: Path, their_file: Path?, options: Merge) {
+  ours = input("OURS", () => Branch.unpack(io.read(our_file)))
+  theirs = input("THEIRS", () => read_theirs(their_file, ours))
+  var renaming = Renaming { prefix: options.prefix }
+  if options.ids is some(file) {
+    renaming.listed = input("--ids", () => matching.parse_listed(table_text(io.read(file.path()))))
+  }
+
+  matched = Matching.of(ours, theirs, renaming)
+  merged = Merged.of(matched, options.prefer) catch Unsettled(unsettled) {
+    print(report.of_disagreements(matched, unsettled.disagreements))
+    fail unsettled
+  }
+
+  bytes = Family.of(merged.records).encode()
+  out = options.out.path()
+  if not may_replace(out) {
+    fail error.other("--out would overwrite a file that isn't a packed family")
+  }
+
+  // The file takes its place only after this, so no parent changes unless the report got out.
+  io.save_with(out, add => {
+    add(bytes)
+    io.write_stdout(report.of_merge(matched, merged))
+  })
+}
+
+fn read_theirs(file: Path?, ours: Branch) -> Branch {
+  bytes = io.reader_or_stdin(file).read_all()
+  if bytes.starts_with(signature) { return Branch.unpack(bytes) }
+
+  text = bytes.into_text()
+    else fail error.other("it's neither a table in UTF-8 nor a family that this version can read")
+
+  theirs = Branch.parse(text, ours)
+  warn_of_other_columns(text)
+  theirs
+}
+
+type BadInput { name: Text, reason: Text }
+
+BadInput is Shown {
+  fn text(self) -> Text { "{@name}: {@reason}" }
+}
+
+// A merge has three inputs, so a refusal says which one is at fault.
+fn input<T, E: Shown>(name: Str, read: fn() -> T fails E) -> T {
+  read() catch e { fail BadInput { name, reason: "{e}" } }
 }
 
 fn load(file: cli.File) -> Family { Family.decode(io.read(file.path())) }
@@ -87,6 +160,7 @@ fn run(command: Command) {
   match command {
     :pack(table, options) => pack(table.path(), options.out.path())
     :unpack(file) => print(load(file).to_csv())
+    :merge(ours, theirs, options) => merge_files(ours.path(), theirs.path(), options)
     :relate(file, first, second) => relate(load(file), first, second)
     :find(file, words) => find(load(file), words.join(" "))
     :inspect(file) => {

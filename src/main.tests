@@ -95,14 +95,17 @@ test "a placeholder that's a parent is refused, and nothing is written" with sce
   })
 }
 
-test "a file that was packed with placeholders as parents still opens" with scenarios {
-  packed = codec.from_hex(
+// An earlier version packed this from "0,Unknown,,", "1,Maya,0,?" and "?,,,".
+fn with_placeholders() -> List<u8> {
+  codec.from_hex(
     "4b494e0103000000d3ffffffffffffffcdffffffffffffff021803013000013f0000022400000102"
       + "0307556e6b6e6f776e044d617961000000022401000000000100000000ff9c9c13"
   ) else panic("it's hex")
+}
 
+test "a file that was packed with placeholders as parents still opens" with scenarios {
   with_tool(() => {
-    write_file("old.kin", packed)
+    write_file("old.kin", with_placeholders())
     expect run_command("unpack old.kin").stdout
       == "id,name,father,mother\n0,Unknown,,\n1,Maya,0,?\n?,,,\n"
     expect run_command("find old.kin maya").stdout == "Maya [1], child of Unknown [0] and [?]\n"
@@ -422,5 +425,206 @@ test "a large family's namesakes and parentheses don't flood the screen" with sc
     expect lines.size == 12 and lines.last() == "The find command lists them all."
     expect run_command("find ali.kin Ali").stdout.lines().size == 41
     expect run_command("inspect ali.kin").stdout.lines().size == 5
+  })
+}
+
+// ## Merging
+
+const beirut = """
+  id,name,father,mother
+  1,Youssef Khoury,,
+  2,Mariam Saab,,
+  3,Salma Karam,,
+  4,Boutros Khoury,1,2
+  5,Antoun Khoury,1,
+  6,Maya Khoury,4,
+  7,Farid Khoury,1,3
+  8,Lina Khoury,7,
+  """
+
+const brazil = """
+  id,name,father,mother
+  1,José Cury,,
+  2,MARIAM SAAB,,
+  3,Antônio Cury,1,2
+  4,Beatriz Souza,,
+  5,João Cury,3,4
+  """
+
+const news = "id,name,father,mother\n7,Farid Khoury,,2\n8,Omar Khoury,4,\n9,Lina Khoury,7,\n"
+
+// Runs a test's commands on a machine where the two branches have been packed as b.kin and s.kin.
+fn with_branches(scene: fn()) {
+  files: [(Str, [u8])] = [
+    ("news.csv", news),
+    ("pairs.csv", "theirs,ours\n1,1\n2,2\n3,5\n"),
+    ("apart.csv", "theirs,ours\n8,10\n"),
+  ]
+
+  scenarios.run(main, autostart: false, files: files, () => {
+    expect run_command("pack - -o b.kin", input: beirut).exit_code == 0
+    expect run_command("pack - -o s.kin", input: brazil).exit_code == 0
+    scene()
+  })
+}
+
+test "two branches whose ids collide are joined" with scenarios {
+  with_branches(() => {
+    expect run_command("merge b.kin s.kin -o all.kin --prefix BR --ids pairs.csv")
+      == CommandResult {
+        stdout: """
+          Youssef Khoury [1], name: ours Youssef Khoury, theirs José Cury; kept ours
+          Antoun Khoury [5], name: ours Antoun Khoury, theirs Antônio Cury; kept ours
+          Added: 2. In both: 3. Blanks filled: 1.
+
+          """,
+      }
+
+    expect run_command("relate all.kin 7 BR5").stdout == """
+      Farid Khoury [7] is related to João Cury [BR5] as half uncle.
+
+      Nearest shared ancestor:
+        Youssef Khoury [1]
+
+      As half uncle, through Youssef Khoury [1]:
+        Farid Khoury [7]
+          -> father  Youssef Khoury [1]
+        João Cury [BR5]
+          -> father  Antoun Khoury [5]
+          -> father  Youssef Khoury [1]
+
+      """
+  })
+}
+
+test "a birth is added from standard input, and other columns get pack's warning" with scenarios {
+  with_branches(() => {
+    expect run_command(
+      "merge b.kin - -o b.kin",
+      input: "id;name;father;mother;born\n9;Nour;7;6;2027",
+    )
+      == CommandResult {
+        stdout: "Added: 1. In both: 0. Blanks filled: 0.\n",
+        stderr: "The column \"born\" is left out.\n",
+      }
+
+    expect run_command("unpack b.kin").stdout.lines().sorted()
+      == "{beirut}\n9,Nour,7,6".lines().sorted()
+  })
+}
+
+test "an unsettled disagreement is reported with the rest, and nothing is written" with scenarios {
+  with_branches(() => {
+    before = read_file_bytes("b.kin")
+    expect run_command("merge b.kin news.csv -o b.kin --prefer theirs") == CommandResult {
+      exit_code: 1,
+      stdout: """
+        Farid Khoury [7], mother: ours Salma Karam [3], theirs Mariam Saab [2]; kept theirs
+        Lina Khoury [8], name: ours Lina Khoury, theirs Omar Khoury
+        Lina Khoury [8], father: ours Farid Khoury [7], theirs Boutros Khoury [4]; kept theirs
+
+        """,
+      stderr: """
+        kin: the two sides disagree, so nothing was merged.
+        To settle a name, list that person in --ids: with our id if it's one person, or with a new id if it's two.
+
+        """,
+    }
+
+    expect run_command("merge b.kin news.csv -o b.kin --ids apart.csv") == CommandResult {
+      exit_code: 1,
+      stdout: "Farid Khoury [7], mother: ours Salma Karam [3], theirs Mariam Saab [2]\n",
+      stderr: """
+        kin: the two sides disagree, so nothing was merged.
+        To settle the parents, give --prefer ours or --prefer theirs.
+
+        """,
+    }
+
+    expect read_file_bytes("b.kin") == before
+  })
+}
+
+test "a loop that neither side has alone is refused, with no report" with scenarios {
+  with_branches(() => {
+    before = read_file_bytes("b.kin")
+    loop_rows = "id,name,father,mother\n1,Youssef Khoury,7,\n" + each("", "7,,,2\n")
+    expect run_command("merge b.kin - -o b.kin --prefer ours", input: loop_rows) == refusal(
+      "Youssef Khoury [1] would be their own ancestor: Youssef Khoury [1], "
+        + "child of Farid Khoury [7], child of Youssef Khoury [1]"
+    )
+    expect read_file_bytes("b.kin") == before
+  })
+}
+
+test "a refusal says which input is at fault, and writes nothing" with scenarios {
+  damaged = "can't use this file: it was changed or cut short after it was packed"
+  placeholder = "is a placeholder, and can't be a parent. Leave the parent's cell empty or, "
+    + "for one real person, use another id or name"
+
+  with_branches(() => {
+    packed = read_file_bytes("s.kin") else panic("it was packed")
+    write_file("cut.kin", packed[..50])
+    write_file("later.kin", concat(["KIN", [2], packed[4..]]))
+    write_file("old.kin", with_placeholders())
+    write_file("unknown.csv", "id,name,father,mother\n?,,,\n1,,?,\n")
+    write_file("stranger.csv", "id,name,father,mother\n9,,77,\n")
+    cases: List<(Text, Text)> = [
+      ("cut.kin s.kin", "OURS: {damaged}"),
+      ("news.csv s.kin", "OURS: can't use this file: it isn't a family file"),
+      ("old.kin s.kin --prefix BR", "OURS: Unknown [0] {placeholder}"),
+      ("b.kin cut.kin", "THEIRS: {damaged}"),
+      (
+        "b.kin later.kin",
+        "THEIRS: it's neither a table in UTF-8 nor a family that this version can read",
+      ),
+      ("b.kin old.kin --prefix BR", "THEIRS: Unknown [0] {placeholder}"),
+      ("b.kin unknown.csv --prefix BR", "THEIRS: [?] {placeholder}"),
+      ("b.kin stranger.csv", `THEIRS: line 2: neither this table nor OURS has the id "77"`),
+      ("b.kin s.kin --ids news.csv", "--ids: the first row has no column called theirs"),
+      ("b.kin s.kin --ids apart.csv", `--ids lists "8", but none of their people has that id`),
+    ]
+
+    for (arguments, message) in cases {
+      expect run_command("merge {arguments} -o x.kin") == refusal(message)
+    }
+
+    expect run_command("merge b.kin s.kin -o x.kin --prefer both").exit_code == 2
+    expect read_file_bytes("x.kin") is none
+  })
+}
+
+test "merge replaces only what pack would, and prints no report if it can't save" with scenarios {
+  with_branches(() => {
+    merge_into = "merge b.kin news.csv --ids apart.csv --prefer ours -o"
+    for table in ["news.csv", "apart.csv"] {
+      before = read_file_bytes(table)
+      expect run_command("{merge_into} {table}")
+        == refusal("--out would overwrite a file that isn't a packed family")
+      expect read_file_bytes(table) == before
+    }
+
+    expect run_command("{merge_into} no/x.kin") == refusal(`"no/x.kin": no such file or folder`)
+    write_file("empty", "")
+    expect run_command("{merge_into} empty").exit_code == 0
+    expect run_command("{merge_into} s.kin").exit_code == 0
+    expect read_file_bytes("s.kin") == read_file_bytes("empty")
+  })
+}
+
+test "no parent changes if the report can't be printed" with scenarios {
+  with_branches(() => {
+    before = read_file_bytes("b.kin")
+    process =
+      scenarios.start_command("merge b.kin news.csv -o b.kin --prefer theirs --ids apart.csv")
+    process.close_output()
+    expect process.wait_for_exit(1m) == 1
+    expect read_file_bytes("b.kin") == before
+  })
+}
+
+test "whatever fails, the file is our family or the merged one" with scenarios {
+  with_branches(() => {
+    check_all_or_nothing("merge b.kin s.kin -o b.kin --prefix BR", reads: ["unpack b.kin"])
   })
 }
