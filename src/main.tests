@@ -545,6 +545,22 @@ test "an unsettled disagreement is reported with the rest, and nothing is writte
   })
 }
 
+test "--ids parts two babies, and someone who may be recorded twice stays" with scenarios {
+  with_branches(() => {
+    expect run_command("merge b.kin news.csv -o b.kin --prefer theirs --ids apart.csv").stdout
+      == """
+        Farid Khoury [7], mother: ours Salma Karam [3], theirs Mariam Saab [2]; kept theirs
+        Perhaps recorded twice: Lina Khoury [8] and Lina Khoury [9]
+        Added: 2. In both: 1. Blanks filled: 0.
+
+        """
+
+    expect run_command("find b.kin farid").stdout
+      == "Farid Khoury [7], child of Youssef Khoury [1] and Mariam Saab [2]\n"
+    expect run_command("find b.kin lina").stdout.lines().size == 2
+  })
+}
+
 test "a loop that neither side has alone is refused, with no report" with scenarios {
   with_branches(() => {
     before = read_file_bytes("b.kin")

@@ -1,13 +1,19 @@
 // Puts a merge into words.
+import parallel
 import printf
 import ./labels { Label }
 import ./matching { Matching, Source }
 import ./merge { Disagreement, Merged }
-import ./pedigree { Person, Side }
+import ./pedigree { Parents, Person, Side }
+import ./records { Records }
 import ./spelling
 
 pub fn of_merge(matching: Matching, merged: Merged) -> Text {
   var text = of_disagreements(matching, merged.settled)
+  for (ours, added) in perhaps_twice(matching, merged.records) {
+    text.add("Perhaps recorded twice: {label(ours, matching)} and {label(added, matching)}\n")
+  }
+
   in_both = matching.in_their_order().filter(person => matching.is_ours(person))
   added = matching.in_their_order().size - in_both.size
   filled = in_both.sum(person => blanks_filled(person, matching))
@@ -49,6 +55,30 @@ fn account(source: Source, disagreement: Disagreement, matching: Matching) -> Te
 fn label(person: Person, matching: Matching) -> Label {
   source: Source = if spelling.is_blank(matching.name(:ours, person)) { :theirs } else { :ours }
   Label { id: matching.ids[person], name: matching.name(source, person) }
+}
+
+// Pairs each added person with the first of ours who is just like them in the merged family.
+fn perhaps_twice(matching: Matching, merged: Records) -> List<(Person, Person)> {
+  likenesses = parallel.filled_by(merged.labels.size, person => likeness_of(u32(person), merged))
+  var first_of_ours = Map<Likeness, Person>()
+  for person in 0..matching.ours.labels.size {
+    if likenesses[person] is some(likeness) {
+      _ = first_of_ours.get_or_insert(likeness, u32(person))
+    }
+  }
+
+  matching.in_their_order()
+    .filter(person => not matching.is_ours(person))
+    .filter_map(added => (try first_of_ours.get(try likenesses[added]), added))
+}
+
+data Likeness { spelled: Text, parents: Parents }
+
+// Returns none if too little is known to go by.
+fn likeness_of(person: Person, merged: Records) -> Likeness? {
+  (name, parents) = (merged.labels[person].name[..], merged.pedigree.parents[person])
+  if spelling.is_blank(name) or parents == Parents {} { return none }
+  Likeness { spelled: spelling.unspaced(name), parents }
 }
 
 fn blanks_filled(person: Person, matching: Matching) -> Int {

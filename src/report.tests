@@ -30,3 +30,29 @@ test "only our blanks count, and a parent with no row isn't in both" {
   matching = matched("1,,,\n2,Elias,,\n3,Nadia,,\n4,Rima,2,3\n", "1,Maya,2,3\n4,,,\n5,Omar,2,3\n")
   expect reported(matching, none) == ["Added: 1. In both: 2. Blanks filled: 3."]
 }
+
+// Returns the warnings that adding these rows gives.
+fn warnings(their_rows: Str) -> Text {
+  ours = "f,Elias,,\nm,Nadia,,\n2,Abdel Karim,f,m\n1,Abdelkarim,f,m\n3,Maya,,m\n4,,f,m\n5,Rima,f,\n"
+  lines = reported(matched(ours, their_rows), :theirs)
+  lines.filter_map(line => line.strip_prefix("Perhaps recorded twice: ")).join("; ")
+}
+
+test warnings {
+  "9,MAYA,,m\n8,Abdel-Karim,f,m" => "Maya [3] and MAYA [9]; Abdel Karim [2] and Abdel-Karim [8]"
+  "8,Maya,,m\n9,Maya,,m"         => "Maya [3] and Maya [8]; Maya [3] and Maya [9]"
+
+  // A known parent isn't the same as an unknown one, and blanks alone make nobody alike.
+  "9,Maya,f,m"                   => ""
+  "9,Elias,,"                    => ""
+  "9,,f,m"                       => ""
+
+  // It takes one of ours, and one who is added.
+  "8,Omar,f,m\n9,Omar,f,m"       => ""
+  "1,Abdelkarim,f,m"             => ""
+
+  // They're compared once the blanks have been filled.
+  "9,Omar,f,m\n4,Omar,,"         => "Omar [4] and Omar [9]"
+  "9,Rima,f,m\n5,,,m"            => "Rima [5] and Rima [9]"
+  "9,Rima,f,\n5,,,m"             => ""
+}
