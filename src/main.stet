@@ -91,6 +91,9 @@ fn may_replace(path: Path) -> Bool {
 }
 
 fn merge_files(our_file: Path, their_file: Path?, options: Merge) {
+  out = options.out.path()
+  _turn = wait_for_turn(out)  // It may be an input, which another merge is about to add to.
+
   ours = input("OURS", () => Branch.unpack(io.read(our_file)))
   theirs = input("THEIRS", () => read_theirs(their_file, ours))
   var renaming = Renaming { prefix: options.prefix }
@@ -105,7 +108,6 @@ fn merge_files(our_file: Path, their_file: Path?, options: Merge) {
   }
 
   bytes = Family.of(merged.records).encode()
-  out = options.out.path()
   if not may_replace(out) {
     fail error.other("--out would overwrite a file that isn't a packed family")
   }
@@ -115,6 +117,19 @@ fn merge_files(our_file: Path, their_file: Path?, options: Merge) {
     add(bytes)
     io.write_stdout(report.of_merge(matched, merged))
   })
+}
+
+// Locks the file, if there is one, until the result is dropped. `io.update` would do this, but it
+// can't print.
+fn wait_for_turn(path: Path) -> io.File? {
+  loop {
+    if (try io.stat(path)).kind is not :file { return none }
+    file = io.open_to_write(path, create: false)
+    file.lock()
+
+    // Whoever had the lock may have put a new file in this one's place.
+    if io.stat(path) is some(now) and now.is_same_file(file.stat()) { return file }
+  }
 }
 
 fn read_theirs(file: Path?, ours: Branch) -> Branch {

@@ -644,3 +644,14 @@ test "whatever fails, the file is our family or the merged one" with scenarios {
     check_all_or_nothing("merge b.kin s.kin -o b.kin --prefix BR", reads: ["unpack b.kin"])
   })
 }
+
+test "two merges into one file take turns, so neither loses the other's people" with scenarios {
+  second = each(
+    "merge b.kin s.kin -o b.kin --prefix SP",
+    "merge b.kin s.kin -o x.kin --prefix SP",
+    "unpack b.kin",
+  )
+  with_branches(() => {
+    check_concurrent("merge b.kin s.kin -o b.kin --prefix BR", second)
+  })
+}
