@@ -1,8 +1,10 @@
 // These tests run the real main on a simulated machine.
 import codec
+import random
 import server/scenarios {
   CommandResult, check_all_or_nothing, check_concurrent, read_file_bytes, run_command, write_file,
 }
+import ./merge_model { rows_of, table_of }
 
 const khoury: Str = embed "../examples/khoury.csv"
 const pair = "id,name,father,mother\nn,Nadia,,\nm,Maya,,n\n"
@@ -653,5 +655,43 @@ test "two merges into one file take turns, so neither loses the other's people" 
   )
   with_branches(() => {
     check_concurrent("merge b.kin s.kin -o b.kin --prefix BR", second)
+  })
+}
+
+fn unpacked(file: Str) -> List<merge_model.Row> { rows_of(run_command("unpack {file}").stdout) }
+
+fn check_against_model(take case: merge_model.Case, packs_theirs: Bool) {
+  expect run_command("pack - -o ours", input: table_of(case.ours)).exit_code == 0
+  case.ours = unpacked("ours")
+  write_file("theirs", table_of(case.theirs))
+  var theirs = "theirs"
+  if packs_theirs and run_command("pack theirs -o theirs.kin").exit_code == 0 {
+    (theirs, case.theirs) = ("theirs.kin", unpacked("theirs.kin"))
+  }
+
+  write_file("ids", "theirs,ours\n" + case.ids.map((from, to) => "{from},{to}\n").join(""))
+  var command = "merge ours {theirs} -o ours --ids ids --prefix '{case.prefix}'"
+  if case.prefer != "" { command.add(" --prefer {case.prefer}") }
+
+  expected = case.outcome()
+  run = run_command(command)
+  expect run.stdout == expected.report.map(line => "{line}\n").join("")
+  expect run.exit_code == if expected.family is none { 1 } else { 0 }
+  merged = unpacked("ours")
+  expect merged.sorted_by(row => row.id)
+    == (expected.family else case.ours).sorted_by(row => row.id)
+
+  // The same merge again changes nobody.
+  _ = run_command(command)
+  expect unpacked("ours") == merged
+}
+
+test "a merge agrees with a plain model, and a second one changes nobody" (seed: u32)
+    with scenarios {
+  var rng = random.new(seed)
+  scenarios.run(main, autostart: false, () => {
+    for _ in 0..10 {
+      check_against_model(merge_model.any_case(edit rng), rng.chance(0.5))
+    }
   })
 }
