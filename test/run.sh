@@ -29,11 +29,21 @@ expect_text err 'no such file or folder'
 # Every command reports an answer that it couldn't write, and doesn't exit as a crash does.
 if [ -c /dev/full ]; then
   for command in 'unpack pair.kin' 'relate pair.kin m n' 'find pair.kin maya' 'inspect pair.kin' \
-    'invent 5'; do
+    'invent 5' 'merge pair.kin pair.csv -o unreported.kin'; do
     expect_exit 1 sh -c "\"\$PROGRAM\" $command > /dev/full"
     expect_text err 'the disk is full'
   done
+
+  expect_exit 1 test -e unreported.kin
 fi
+
+# Births that are added at the same time are all kept.
+for baby in 1 2 3 4 5 6 7 8; do
+  printf 'id,name,father,mother\n%s,,,m\n' "$baby" | "$PROGRAM" merge pair.kin - -o pair.kin > out &
+done
+wait
+expect_exit 0 "$PROGRAM" inspect pair.kin
+expect_text out '10 people'
 
 expect_exit 0 "$PROGRAM" --help
 expect_text out usage

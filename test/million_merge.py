@@ -1,0 +1,50 @@
+#!/usr/bin/env python3
+"""Has the built program merge families of a million."""
+import csv
+import os
+import re
+import subprocess
+from pathlib import Path
+
+SIZE = 1_000_000
+MAX_SECONDS = 30  # A merge takes about 3, but the machine may be slow or busy.
+
+
+def kin(*arguments, table=""):
+    command = [os.environ["PROGRAM"], *map(str, arguments)]
+    run = subprocess.run(
+        command, input=table, capture_output=True, encoding="utf-8", timeout=MAX_SECONDS
+    )
+    assert run.returncode == 0, (arguments, run.returncode, run.stderr[:500])
+    return run.stdout
+
+
+def check_joining_at_the_founder(ours):
+    theirs = kin("invent", SIZE, "--seed", 2)
+    kin("pack", "-", "-o", "theirs.kin", table=theirs)
+    Path("ids.csv").write_text("theirs,ours\n1,1\n")
+    options = ["--prefix", "BR", "--ids", "ids.csv"]
+    report = kin("merge", "ours.kin", "theirs.kin", "-o", "all.kin", *options)
+    assert report.endswith(f"Added: {SIZE - 1}. In both: 1. Blanks filled: 0.\n"), report[-500:]
+    added = re.sub(r"\b(?!1\b)(?=\d)", "BR", theirs).splitlines()[2:]
+    assert sorted(kin("unpack", "all.kin").splitlines()) == sorted(ours.splitlines() + added)
+
+    kin("merge", "all.kin", "-", "-o", "again.kin", *options, table=theirs)
+    assert Path("again.kin").read_bytes() == Path("all.kin").read_bytes()
+
+
+def check_disagreeing_over_everyone(ours):
+    people = range(1, SIZE + 1)
+    Path("ids.csv").write_text("theirs,ours\n" + "".join(f"{n},{n}\n" for n in people))
+    theirs = "id,name,father,mother\n0,Adam,,\n" + "".join(f"{n},Son {n},0,\n" for n in people)
+    options = ["--ids", "ids.csv", "--prefer", "theirs"]
+    report = kin("merge", "ours.kin", "-", "-o", "all.kin", *options, table=theirs)
+    fatherless = sum(row[2] == "" for row in csv.reader(ours.splitlines()))
+    assert report.count("; kept theirs\n") == 2 * SIZE - fatherless
+    assert report.endswith(f"Added: 1. In both: {SIZE}. Blanks filled: {fatherless}.\n")
+
+
+our_table = kin("invent", SIZE)
+kin("pack", "-", "-o", "ours.kin", table=our_table)
+check_joining_at_the_founder(our_table)
+check_disagreeing_over_everyone(our_table)
