@@ -9,8 +9,18 @@ import ./records { Records }
 // `people` has those who have a row, who come first in the records. Anyone after them is a parent
 // whom a table names only by their id in the other branch.
 pub type Branch { pub readonly records: Records, pub readonly people: Map<Text, Person> }
+  claim is_index(@people, @records.labels)
+
+// Whether the map has the ids of the first people, in their order.
+pub spec fn is_index(people: Map<Text, Person>, labels: [Label]) -> Bool {
+  people.size <= labels.size and every place, entry in people.entry_list() {
+    entry.key == labels[place].id and entry.value == place
+  }
+}
 
 pub fn Branch.unpack(bytes: [u8]) -> Branch {
+  claim if succeeds { result.people.size == result.records.labels.size }
+
   everyone = Family.decode(bytes).records()
   Branch { people: by_id(everyone.labels), records: everyone }
 }
@@ -39,8 +49,12 @@ fn Branch.label(self, id: Str) -> Label? { @records.labels[try @people.get(id)] 
 
 // Only a forged file can fail this.
 fn by_id(labels: [Label]) -> Map<Text, Person> fails Damage {
+  claim if succeeds { result.size == labels.size and is_index(result, labels) }
+
   var people = Map<Text, Person>()
   for person, label in labels {
+    invariant people.size == person and is_index(people, labels)
+
     if label.id.is_empty() or people.has(label.id) { fail :bad_id }
     people[label.id] = u32(person)
   }

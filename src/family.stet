@@ -112,6 +112,11 @@ pub fn Family.decode(bytes: [u8]) -> Family fails Damage {
 
 // Lists people in the order of `to_csv`. It refuses a placeholder as a parent, even in an old file.
 pub fn Family.records(self) -> Records {
+  claim if succeeds {
+    result.pedigree.parents == @links.everyone()
+      and every person, label in result.labels { @labels.spell(u32(person), label) }
+  }
+
   people = List.filled_by(@links.size(), person => u32(person))
   Records.of(
     parallel.map(people, person => @labels.get(person)),

@@ -91,6 +91,10 @@ fn may_replace(path: Path) -> Bool {
 }
 
 fn merge_files(our_file: Path, their_file: Path?, options: Merge) {
+  claim before io.save_with(path, _, _) { may_replace(path) returned true }
+  claim before io.save_with(_, _, _) { Merged.of returned _ }
+  claim never uses files except [files.read, io.save_with, io.open_to_write, io.File.lock]
+
   out = options.out.path()
   _turn = wait_for_turn(out)  // It may be an input, which another merge is about to add to.
 

@@ -60,15 +60,63 @@ pub type Matching {
   pub readonly rows: List<Person?>,   // by person, if they have one
   pub readonly people: List<Person>,  // by row, and then for the parents who have none
 }
+  // One id is one person, and our ids never change.
+  claim @ids.all_distinct(id => id)
+  claim @ours.labels.size <= @ids.size
+  claim every person, label in @ours.labels { @ids[person] == label.id }
+
+  // Each of their people has their new id.
+  claim @people.size == @theirs.records.labels.size
+  claim every row, person in @people {
+    person < @ids.size and is_new_id(@ids[person], row, @theirs, @renaming)
+  }
+
+  // No two rows are one person, and nobody is made up.
+  claim @rows.size == @ids.size
+  claim every row in 0..@theirs.people.size { @rows[@people[row]] == u32(row) }
+  claim every person, place in @rows {
+    if place is some(row) { row < @theirs.people.size and @people[row] == person }
+  }
+
+  claim every person in @ours.labels.size..@ids.size {
+    any known in @people { known == person }
+  }
+
+spec fn is_new_id(id: Text, row: Int, theirs: Branch, renaming: Renaming) -> Bool {
+  was = theirs.records.labels[row].id
+  if row >= theirs.people.size { return id == was }
+  if renaming.listed.get(was) is some(listed) { return id == listed }
+  id.bytes == renaming.prefix.bytes + was.bytes
+}
 
 pub fn Matching.of(take ours: Branch, take theirs: Branch, take renaming: Renaming) -> Matching {
+  proved require ours.people.size == ours.records.labels.size
+  claim if succeeds {
+    result.ours == old ours.records
+      and identical(result.theirs, old theirs)
+      and identical(result.renaming, old renaming)
+  }
+
   if renaming.prefix.chars.first() is some(char) and char.is_space() { fail Problem.spaced_prefix }
   for id, _ in renaming.listed {
     if not theirs.people.has(id) { fail Problem.not_theirs(id) }
   }
 
+  spec our_labels = ours.records.labels
   var numbers = ours.people, people = List<Person>()
   for row, label in theirs.records.labels {
+    invariant numbers.size >= our_labels.size
+    invariant every person, our in our_labels { numbers.entry_list()[person].key == our.id }
+
+    invariant every place, entry in numbers.entry_list() { entry.value == place }
+    invariant people.size == row and every done, person in people {
+      person < numbers.size and is_new_id(numbers.entry_list()[person].key, done, theirs, renaming)
+    }
+
+    invariant every person in our_labels.size..numbers.size {
+      any known in people { known == person }
+    }
+
     id = if row < theirs.people.size { renaming.new_id(label.id) } else { label.id }
     unused = u32(numbers.size)
     people.push(numbers.get_or_insert(id, unused))

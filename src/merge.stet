@@ -34,6 +34,37 @@ Unsettled is Shown {
 pub type Merged { pub readonly records: Records, pub readonly settled: List<Disagreement> }
 
 pub fn Merged.of(matching: Matching, prefer: Source?) -> Merged {
+  // Nobody is lost.
+  claim if succeeds { result.records.labels.map(label => label.id) == matching.ids }
+
+  // A parent that either branch recorded is kept, or else it's listed that the other's was.
+  claim if succeeds {
+    every person, parents in matching.ours.pedigree.parents {
+      every side: Side {
+        if parents.on(side) is some(parent) { result.keeps_or_tells(person, side, parent, :theirs) }
+      }
+    }
+  }
+
+  claim if succeeds {
+    every row in 0..matching.theirs.people.size {
+      every side: Side {
+        if matching.theirs.records.pedigree.parents[row].on(side) is some(parent) {
+          result.keeps_or_tells(matching.people[row], side, matching.people[parent], :ours)
+        }
+      }
+    }
+  }
+
+  // No parent is made up.
+  claim if succeeds {
+    every person, parents in result.records.pedigree.parents {
+      every side: Side {
+        if parents.on(side) is some(parent) { is_recorded(person, side, parent, matching) }
+      }
+    }
+  }
+
   disagreements =
     matching.in_their_order().flat_map(person => disagreements_over(person, matching, prefer))
 
@@ -55,7 +86,59 @@ pub fn Merged.of(matching: Matching, prefer: Source?) -> Merged {
   Merged { records: Records.of(labels, parents), settled: disagreements }
 }
 
+spec fn Merged.keeps_or_tells(
+  self,
+  person: Int,
+  side: Side,
+  parent: Person,
+  other: Source,
+) -> Bool {
+  @records.pedigree.parents.get(person) is some(parents)
+    and (parents.on(side) == parent or any told in @settled {
+      told.person == person and told.topic == :parent(side) and told.kept == other
+    })
+}
+
+spec fn is_recorded(person: Int, side: Side, parent: Person, matching: Matching) -> Bool {
+  if matching.ours.pedigree.parents.get(person) is some(ours) and ours.on(side) == parent {
+    return true
+  }
+
+  any row in 0..matching.theirs.people.size {
+    matching.people[row] == person
+      and matching.theirs.records.pedigree.parents[row].on(side) is some(theirs)
+      and matching.people[theirs] == parent
+  }
+}
+
+// Whether the list has a line for each of the person's parents that the branches disagree over.
+spec fn covers(list: [Disagreement], person: Person, matching: Matching, prefer: Source?) -> Bool {
+  every side: Side {
+    if matching.parent(:ours, person, side) is some(ours)
+        and matching.parent(:theirs, person, side) is some(theirs) {
+      ours == theirs or list.has(Disagreement { person, topic: :parent(side), kept: prefer })
+    }
+  }
+}
+
+fn all_disagreements(matching: Matching, prefer: Source?) -> List<Disagreement> {
+  claim every row in 0..matching.theirs.people.size {
+    covers(result, matching.people[row], matching, prefer)
+  }
+
+  var found = List<Disagreement>()
+  for row, person in matching.in_their_order() {
+    invariant every done in 0..row { covers(found, matching.people[done], matching, prefer) }
+
+    found.append(disagreements_over(person, matching, prefer))
+  }
+
+  found
+}
+
 fn disagreements_over(person: Person, matching: Matching, prefer: Source?) -> List<Disagreement> {
+  claim covers(result, person, matching, prefer)
+
   var found = List<Disagreement>()
   if names_clash(matching.name(:ours, person), matching.name(:theirs, person)) {
     // It may be two babies with one id, so --prefer isn't enough.

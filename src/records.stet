@@ -72,6 +72,10 @@ pub fn checked(take parents: List<Parents>, label: fn(Person) -> Label) -> Pedig
 }
 
 pub fn Records.of(take labels: List<Label>, take parents: List<Parents>) -> Records fails Problem {
+  claim if succeeds {
+    result.labels == old labels and result.pedigree.parents == old parents
+  }
+
   // This comes first, since a placeholder is often both a father and a mother too.
   if placeholder_parent(parents, labels) is some(person) {
     fail Problem.placeholder_parent(labels[person])
