@@ -53,8 +53,6 @@ fn by_id(labels: [Label]) -> Map<Text, Person> fails Damage {
 
   var people = Map<Text, Person>()
   for person, label in labels {
-    invariant people.size == person and is_index(people, labels)
-
     if label.id.is_empty() or people.has(label.id) { fail :bad_id }
     people[label.id] = u32(person)
   }

@@ -121,21 +121,6 @@ spec fn covers(list: [Disagreement], person: Person, matching: Matching, prefer:
   }
 }
 
-fn all_disagreements(matching: Matching, prefer: Source?) -> List<Disagreement> {
-  claim every row in 0..matching.theirs.people.size {
-    covers(result, matching.people[row], matching, prefer)
-  }
-
-  var found = List<Disagreement>()
-  for row, person in matching.in_their_order() {
-    invariant every done in 0..row { covers(found, matching.people[done], matching, prefer) }
-
-    found.append(disagreements_over(person, matching, prefer))
-  }
-
-  found
-}
-
 fn disagreements_over(person: Person, matching: Matching, prefer: Source?) -> List<Disagreement> {
   claim covers(result, person, matching, prefer)
 
