@@ -60,6 +60,7 @@ None.
   father, the same mother and an agreeing name. The name and at least one parent must be known. Of
   several of ours, the first in `unpack` order is given.
 - A refusal writes no file, and prints a report only if a disagreement is unsettled. OUT is replaced
-  only once the report has been printed, so a report that can't be printed stops the merge.
+  only once the report has been printed, so a report that can't be printed stops the merge. If the
+  disk fails after that, the exit code is 1 and OUT stays as it was.
 - `merge` replaces what `pack` would, which includes OURS and a packed THEIRS. Merges into one file
   take turns. `pack` doesn't wait for them.
