@@ -1,7 +1,10 @@
 # Notes
 
 ## Open questions
-None.
+- **Should a row with no id be a new person even when the same table is merged a second time?** The
+  ticket that asked for numbers makes no exception, but that would break rule 12. So the rule wins,
+  just where OURS could be the result of that very merge (see "Rows with no id"). The cost is that a
+  real namesake of the last person numbered, with the same parents, needs an id written in.
 
 ## Rules that must always hold
 1. The file gives back exactly the people, names and parents that we put in. However names are
@@ -18,13 +21,14 @@ None.
 10. A merge loses nobody, and never drops or changes a recorded parent without telling me.
 11. Every parent in the merged family was recorded for that person by one of the two sides.
 12. Merging the same THEIRS into the result again, with the same options, changes nobody.
+13. A number that the program gives out is never anyone else's id in the merged family.
 
 ## Other rules
 - A parent's id has to have a row. A placeholder that's nobody's parent is accepted. Direction
   marks around a name don't keep it from being a placeholder.
 - Someone who is a father in one record and a mother in another is refused.
-- Ids are unique and never empty, and their case counts. Spaces around a cell are dropped, and so
-  are blank rows.
+- Ids are unique, and their case counts. Only a table that's given to `merge` as THEIRS may leave one
+  empty. Spaces around a cell are dropped, and so are blank rows.
 - The table is UTF-8, separated by commas, semicolons, tabs or bars. Other columns are left out, with
   a warning unless they're wholly empty. One of the four headings can't be repeated, but others can.
 - `unpack` lists people in the order of the forest of fathers, and not in the table's.
@@ -64,3 +68,17 @@ None.
   disk fails after that, the exit code is 1 and OUT stays as it was.
 - `merge` replaces what `pack` would, which includes OURS and a packed THEIRS. Merges into one file
   take turns. `pack` doesn't wait for them.
+
+### Rows with no id
+- Such a row is a new person, who counts as added. It needs a name that isn't shown as empty.
+- They're numbered in the order of the rows, from one above the highest number among our ids and the
+  new ids of their other rows, or from 1. A number is an id of only the digits 0 to 9, of any length.
+  Those that are given out have no leading zeros and no `--prefix`.
+- Neither `--ids` nor a parent's cell can name such a row, even by the number that it's about to get.
+- Each gets a "New id" line, after the disagreements and before the warnings. A refusal prints none.
+- A merge is a repeat if OURS is just what it would make of a smaller family. That is, the other rows
+  change nobody, and our highest numbers are the ones that these rows would have got, with exactly
+  their names and parents, no children, and no other mention in THEIRS or `--ids`. Then the rows count
+  as in both, nobody is numbered, and standard error says who they were taken for.
+- Anything else isn't a repeat, such as the same table with one more row, or after a higher number has
+  been added. Every row with no id is then added, with the usual warning of being recorded twice.
