@@ -6,10 +6,15 @@ import ./labels { Label }
 import ./pedigree { Person }
 import ./records { Records }
 
-// `people` has those who have a row, who come first in the records. Anyone after them is a parent
-// whom a table names only by their id in the other branch.
-pub type Branch { pub readonly records: Records, pub readonly people: Map<Text, Person> }
-  claim is_index(@people, @records.labels)
+// Those who have a row come first in the records. Anyone after them is a parent whom a table names
+// only by their id in the other branch.
+pub type Branch {
+  pub readonly records: Records,
+  pub readonly row_count: Size,
+  pub readonly people: Map<Text, Person>,  // the rows that have an id
+}
+  claim @row_count <= @records.labels.size
+  claim if @people.size == @records.labels.size { is_index(@people, @records.labels) }
 
 // Whether the map has the ids of the first people, in their order.
 pub spec fn is_index(people: Map<Text, Person>, labels: [Label]) -> Bool {
@@ -22,7 +27,9 @@ pub fn Branch.unpack(bytes: [u8]) -> Branch {
   claim if succeeds { result.people.size == result.records.labels.size }
 
   everyone = Family.decode(bytes).records()
-  Branch { people: by_id(everyone.labels), records: everyone }
+  people = by_id(everyone.labels)
+  if people.size < everyone.labels.size { fail Damage.bad_id }  // Only a forged file can do this.
+  Branch { row_count: people.size, people, records: everyone }
 }
 
 pub type NoSuchParent { line: Size, id: Text }
@@ -33,28 +40,28 @@ NoSuchParent is Shown {
   }
 }
 
-// A parent with no row is the person of ours who has exactly that id.
+// A parent with no row is the person of ours who has exactly that id. A row's id may be empty.
 pub fn Branch.parse(text: Str, ours: Branch) -> Branch {
-  (everyone, rows) = records.parse_with_outsiders(
+  (everyone, row_count) = records.parse_with_outsiders(
     text,
-    id => ours.label(id),
+    needs_ids: false,
+    outsider: id => ours.label(id),
   ) catch records.Problem.no_such_parent(line, _, id) {
     fail NoSuchParent { line, id }
   }
 
-  Branch { people: by_id(everyone.labels[..rows]), records: everyone }
+  Branch { people: by_id(everyone.labels[..row_count]), row_count, records: everyone }
 }
 
 fn Branch.label(self, id: Str) -> Label? { @records.labels[try @people.get(id)] }
 
-// Only a forged file can fail this.
-fn by_id(labels: [Label]) -> Map<Text, Person> fails Damage {
-  claim if succeeds { result.size == labels.size and is_index(result, labels) }
+fn by_id(labels: [Label]) -> Map<Text, Person> {
+  claim result.size <= labels.size
+  claim if result.size == labels.size { is_index(result, labels) }
 
   var people = Map<Text, Person>()
   for person, label in labels {
-    if label.id.is_empty() or people.has(label.id) { fail :bad_id }
-    people[label.id] = u32(person)
+    if not label.id.is_empty() { people[label.id] = u32(person) }
   }
 
   people

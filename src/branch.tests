@@ -27,6 +27,18 @@ test "a parent with no row is checked like any other" {
   expect beside_ours("8,Maya,1,1\n") fails records.Problem.father_and_mother(_)
 }
 
+test "a row with no id isn't an unknown parent" {
+  branch = beside_ours(",Maya,1,\n8,Omar,,\n,Rima,8,\n")
+  expect branch.records.pedigree.parents
+    == [Parents { father: 3 }, Parents {}, Parents { father: 1 }, Parents {}]
+  expect branch.row_count == 3 and branch.people.keys() == ["8"]
+}
+
+test "a row with no id needs a name" {
+  name = each("", "\u{a0}", "\u{200f} \u{200f}")
+  expect beside_ours(",Maya,1,\n,{name},1,\n") fails records.Problem.missing_id_and_name(3)
+}
+
 test "a forged file with an empty or a repeated id is refused" {
   labels = [Label { id: "1", name: "Elias" }, Label { id: each("", "1"), name: "Maya" }]
   forged = Family.of(Records.of(labels, [Parents {}, Parents {}])).encode()

@@ -658,6 +658,96 @@ test "two merges into one file take turns, so neither loses the other's people" 
   })
 }
 
+// ## Rows with no id
+
+const before_births = """
+  id,name,father,mother
+  1,Youssef Khoury,,
+  2,Mariam Saab,,
+  007,Farid Khoury,1,2
+  9,Salma Karam,,
+  12,Lina Khoury,007,9
+  BR40,Ana Cury,,
+  """
+
+const births = ",Omar Khoury,007,9\n,,,\n ,Rima Khoury,007,9\n"
+
+fn merge_rows(rows: Str, options: Str = "-o o.kin") -> CommandResult {
+  run_command("merge o.kin - {options}", input: "id,name,father,mother\n{rows}")
+}
+
+// Runs a test's commands on a machine where o.kin has that family, with the births merged in.
+fn with_births(scene: fn()) {
+  scenarios.run(main, autostart: false, () => {
+    expect run_command("pack - -o o.kin", input: before_births).exit_code == 0
+    expect merge_rows(births) == CommandResult {
+      stdout: """
+        New id: Omar Khoury [13]
+        New id: Rima Khoury [14]
+        Added: 2. In both: 0. Blanks filled: 0.
+
+        """,
+    }
+
+    scene()
+  })
+}
+
+test "newborns get the next numbers, however long those are" with scenarios {
+  with_births(() => {
+    expect run_command("find o.kin Rima").stdout
+      == "Rima Khoury [14], child of Farid Khoury [007] and Salma Karam [9]\n"
+
+    long = ",Nour Haddad,099999999999999999999,12\n099999999999999999999,Georges Haddad,,\n"
+    expect merge_rows(long) == CommandResult {
+      stdout: "New id: Nour Haddad [100000000000000000000]\nAdded: 2. In both: 0. Blanks filled: 0.\n",
+    }
+  })
+}
+
+test "a new id has no prefix, and is told between the disagreements and warnings" with scenarios {
+  rows = """
+    ,Pedro Cury,2,3
+    1,José Cury,,
+    2,Antônio Cury,1,
+    3,Clara Lima,,
+    50,Lina Khoury,007,9
+    """
+
+  with_births(() => {
+    write_file("ids.csv", "theirs,ours\n1,1\n3,20\n")
+    expect merge_rows(rows, "-o all.kin --prefix BR --ids ids.csv") == CommandResult {
+      stdout: """
+        Youssef Khoury [1], name: ours Youssef Khoury, theirs José Cury; kept ours
+        New id: Pedro Cury [21]
+        Perhaps recorded twice: Lina Khoury [12] and Lina Khoury [BR50]
+        Added: 4. In both: 1. Blanks filled: 0.
+
+        """,
+    }
+
+    expect run_command("find all.kin Pedro").stdout
+      == "Pedro Cury [21], child of Antônio Cury [BR2] and Clara Lima [20]\n"
+  })
+}
+
+test "a merge that's refused gives out no id" with scenarios {
+  with_births(() => {
+    expect merge_rows(",Maya Khoury,007,9\n,,007,9\n", "-o no.kin")
+      == refusal("THEIRS: line 3: a row with no id needs a name")
+    expect merge_rows(",Maya Khoury,9,\n", "-o no.kin")
+      == refusal("Salma Karam [9] is recorded as both a father and a mother")
+
+    disputed = merge_rows(",Elias Khoury,007,9\n12,Lina Khoury,007,2\n", "-o no.kin")
+    expect disputed.exit_code == 1
+    expect disputed.stdout
+      == "Lina Khoury [12], mother: ours Salma Karam [9], theirs Mariam Saab [2]\n"
+    expect read_file_bytes("no.kin") is none
+  })
+}
+
+// ## Against a plain model
+
 fn unpacked(file: Str) -> List<merge_model.Row> { rows_of(run_command("unpack {file}").stdout) }
 
 fn check_against_model(take case: merge_model.Case, packs_theirs: Bool) {

@@ -3,6 +3,7 @@ import printf
 import unicode
 import ./branch { Branch }
 import ./labels { Label }
+import ./numbering
 import ./pedigree { Person, Side }
 import ./records { Records }
 import ./sheet { Sheet }
@@ -73,9 +74,9 @@ pub type Matching {
 
   // No two rows are one person, and nobody is made up.
   claim @rows.size == @ids.size
-  claim every row in 0..@theirs.people.size { @rows[@people[row]] == u32(row) }
+  claim every row in 0..@theirs.row_count { @rows[@people[row]] == u32(row) }
   claim every person, place in @rows {
-    if place is some(row) { row < @theirs.people.size and @people[row] == person }
+    if place is some(row) { row < @theirs.row_count and @people[row] == person }
   }
 
   claim every person in @ours.labels.size..@ids.size {
@@ -84,7 +85,8 @@ pub type Matching {
 
 spec fn is_new_id(id: Text, row: Int, theirs: Branch, renaming: Renaming) -> Bool {
   was = theirs.records.labels[row].id
-  if row >= theirs.people.size { return id == was }
+  if row >= theirs.row_count { return id == was }
+  if was.is_empty() { return true }
   if renaming.listed.get(was) is some(listed) { return id == listed }
   id.bytes == renaming.prefix.bytes + was.bytes
 }
@@ -104,7 +106,7 @@ pub fn Matching.of(take ours: Branch, take theirs: Branch, take renaming: Renami
 
   spec our_labels = ours.records.labels
   var numbers = ours.people, people = List<Person>()
-  for row, label in theirs.records.labels {
+  for row, id in new_ids(ours.records.labels, theirs, renaming) {
     invariant numbers.size >= our_labels.size
     invariant every person, our in our_labels { numbers.entry_list()[person].key == our.id }
 
@@ -117,14 +119,13 @@ pub fn Matching.of(take ours: Branch, take theirs: Branch, take renaming: Renami
       any known in people { known == person }
     }
 
-    id = if row < theirs.people.size { renaming.new_id(label.id) } else { label.id }
     unused = u32(numbers.size)
     people.push(numbers.get_or_insert(id, unused))
   }
 
   ids = numbers.keys()
   var rows = List<Person?>.filled(ids.size, none)
-  for row, person in people[..theirs.people.size] {
+  for row, person in people[..theirs.row_count] {
     if rows[person] is some(first) {
       fail Problem.same_id(theirs.records.labels[first], theirs.records.labels[row], ids[person])
     }
@@ -135,15 +136,42 @@ pub fn Matching.of(take ours: Branch, take theirs: Branch, take renaming: Renami
   Matching { ours: ours.records, theirs, renaming, ids, rows, people }
 }
 
+// Returns an id for each of their rows, and then for the parents who have none.
+fn new_ids(ours: [Label], theirs: Branch, renaming: Renaming) -> List<Text> {
+  var ids = List<Text>(), unnumbered = List<Size>()
+  for row, label in theirs.records.labels {
+    if row >= theirs.row_count {
+      ids.push(label.id)
+    } else if label.id.is_empty() {
+      ids.push("")
+      unnumbered.push(row)
+    } else {
+      ids.push(renaming.new_id(label.id))
+    }
+  }
+
+  if unnumbered.is_empty() { return ids }
+  taken = ours.map(label => label.id[..]) + ids.map(id => id[..])
+  for place, number in numbering.after(taken, unnumbered.size) { ids[unnumbered[place]] = number }
+  ids
+}
+
 fn Renaming.new_id(self, id: Str) -> Text { @listed.get(id) else "{@prefix}{id}" }
 
 // The people who have a row of theirs, in the order of those rows.
-pub fn Matching.in_their_order(self) -> [Person] { @people[..@theirs.people.size] }
+pub fn Matching.in_their_order(self) -> [Person] { @people[..@theirs.row_count] }
+
+// The people whose row has no id, in the order of those rows.
+pub fn Matching.numbered(self) -> List<Person> {
+  @in_their_order().filter(person => @their_id(person) == "")
+}
+
+fn Matching.their_id(self, person: Person) -> Str? { @theirs.records.labels[try @rows[person]].id }
 
 pub fn Matching.is_ours(self, person: Person) -> Bool { person < @ours.labels.size }
 
 pub fn Matching.is_listed(self, person: Person) -> Bool {
-  @rows[person] is some(row) and @renaming.listed.has(@theirs.records.labels[row].id)
+  @their_id(person) is some(id) and @renaming.listed.has(id)
 }
 
 // It's empty if that branch doesn't have the person.

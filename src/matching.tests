@@ -24,6 +24,31 @@ test "a parent with no row gets no prefix" {
   expect matching.parent(:theirs, 2, :mother) == 1
 }
 
+// Returns the new ids of their rows.
+fn ids_given(their_rows: Str, prefix: Str, ids: Str) -> Text {
+  matching = matched(ours, their_rows, prefix, ids)
+  matching.in_their_order().map(person => matching.ids[person]).join(" ")
+}
+
+test ids_given {
+  ",Maya,,\n,Maya,,", "", ""       => "3 4"
+  ",Maya,,\n7,,,\n,Rima,,", "", "" => "8 7 9"
+
+  // It's the new ids of their other rows that count.
+  ",Maya,,\n7,,,", "BR", ""        => "3 BR7"
+  ",Maya,,\n7,,,", "1", ""         => "18 17"
+  ",Maya,,\n7,,,", "", "7,x"       => "3 x"
+  ",Maya,,\nx,,,", "BR", "x,3"     => "4 3"
+
+  // The prefix alone is nobody's id.
+  ",Maya,,", "99", ""              => "3"
+}
+
+test "nothing can name a row by the number that it's about to get" {
+  expect matched(ours, ",Maya,,\n", ids: "3,9\n") fails Problem.not_theirs("3")
+  expect matched(ours, ",Maya,,\n,Rima,,3\n") fails branch.NoSuchParent { line: 3, id: "3" }
+}
+
 test "the ids are read as any table is" {
   expect parse_listed("\u{feff}Ours; Note ;THEIRS\r\n 5 ;x; \"3\"\r\n;;\r\n")
     == Map.of_pairs([("3", "5")])

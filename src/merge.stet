@@ -47,7 +47,7 @@ pub fn Merged.of(matching: Matching, prefer: Source?) -> Merged {
   }
 
   claim if succeeds {
-    every row in 0..matching.theirs.people.size {
+    every row in 0..matching.theirs.row_count {
       every side: Side {
         if matching.theirs.records.pedigree.parents[row].on(side) is some(parent) {
           result.keeps_or_tells(matching.people[row], side, matching.people[parent], :ours)
@@ -104,7 +104,7 @@ spec fn is_recorded(person: Int, side: Side, parent: Person, matching: Matching)
     return true
   }
 
-  any row in 0..matching.theirs.people.size {
+  any row in 0..matching.theirs.row_count {
     matching.people[row] == person
       and matching.theirs.records.pedigree.parents[row].on(side) is some(theirs)
       and matching.people[theirs] == parent

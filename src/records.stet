@@ -4,6 +4,7 @@ import unicode
 import ./labels { Label }
 import ./pedigree { Parents, Pedigree, Person, Side }
 import ./sheet { Sheet }
+import ./spelling
 
 pub const columns: List<Text> = ["id", "name", "father", "mother"]
 
@@ -22,6 +23,7 @@ spec fn stands_in(parent: Person?, labels: [Label]) -> Bool {
 pub type Problem =
   | missing_column(Text)
   | missing_id(line: Size)
+  | missing_id_and_name(line: Size)
   | repeated_id(line: Size, first: Label)
   | no_such_parent(line: Size, side: Side, id: Text)
   | placeholder_parent(Label)
@@ -33,6 +35,7 @@ Problem is Shown {
     match self {
       :missing_column(name) => "the first row has no column called {name}"
       :missing_id(line) => "line {line}: the id is empty"
+      :missing_id_and_name(line) => "line {line}: a row with no id needs a name"
       :repeated_id(line, first) => "line {line}: {first} already has this id"
       :no_such_parent(line, side, id) => {
         shown = printf.replace_control_chars(id)
@@ -84,18 +87,29 @@ pub fn Records.of(take labels: List<Label>, take parents: List<Parents>) -> Reco
   Records { pedigree: checked(parents, person => labels[person]), labels }
 }
 
-pub fn Records.parse(text: Str) -> Records { parse_with_outsiders(text, _ => none).0 }
+pub fn Records.parse(text: Str) -> Records {
+  parse_with_outsiders(text, needs_ids: true, outsider: _ => none).0
+}
 
 // Accepts a parent who has no row, if `outsider` knows their id. Such people come last, with no
 // parents of their own. Also returns the number of rows.
-pub fn parse_with_outsiders(text: Str, outsider: fn(Str) -> Label?) -> (Records, Size) {
+pub fn parse_with_outsiders(
+  text: Str,
+  needs_ids: Bool,
+  outsider: fn(Str) -> Label?,
+) -> (Records, Size) {
   // A parent's row may come after their child's, so this reads the text twice.
   sheet = Sheet.of(text, columns)
   var labels = List<Label>(), people = Map<Text, Person>()
   each_row(sheet, row => {
-    if row.id.is_empty() { fail Problem.missing_id(row.line) }
-    person = people.get_or_insert(row.id, u32(labels.size))
-    if person < labels.size { fail Problem.repeated_id(row.line, labels[person]) }
+    if row.id.is_empty() {
+      if needs_ids { fail Problem.missing_id(row.line) }
+      if spelling.is_blank(row.name) { fail Problem.missing_id_and_name(row.line) }
+    } else {
+      person = people.get_or_insert(row.id, u32(labels.size))
+      if person < labels.size { fail Problem.repeated_id(row.line, labels[person]) }
+    }
+
     labels.push(Label { id: row.id, name: row.name })
   })
 

@@ -10,6 +10,7 @@ import ./spelling
 
 pub fn of_merge(matching: Matching, merged: Merged) -> Text {
   var text = of_disagreements(matching, merged.settled)
+  for person in matching.numbered() { text.add("New id: {label(person, matching)}\n") }
   for (ours, added) in perhaps_twice(matching, merged.records) {
     text.add("Perhaps recorded twice: {label(ours, matching)} and {label(added, matching)}\n")
   }
