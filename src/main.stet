@@ -10,6 +10,7 @@ import ./invent
 import ./matching { Matching, Renaming }
 import ./merge { Merged, Unsettled }
 import ./records { Records }
+import ./repeat
 import ./report
 
 // Keeps a family tree in a small file, and explains how any two members are related.
@@ -111,7 +112,9 @@ fn merge_files(our_file: Path, their_file: Path?, options: Merge) {
     fail unsettled
   }
 
-  bytes = Family.of(merged.records).encode()
+  added_before = repeat.added_before(matched, merged.records)
+  is_repeat = added_before is not none
+  bytes = Family.of(if is_repeat { matched.ours } else { merged.records }).encode()
   if not may_replace(out) {
     fail error.other("--out would overwrite a file that isn't a packed family")
   }
@@ -119,8 +122,12 @@ fn merge_files(our_file: Path, their_file: Path?, options: Merge) {
   // The file takes its place only after this, so no parent changes unless the report got out.
   io.save_with(out, add => {
     add(bytes)
-    io.write_stdout(report.of_merge(matched, merged))
+    io.write_stdout(
+      if is_repeat { report.of_repeat(matched, merged) } else { report.of_merge(matched, merged) }
+    )
   })
+
+  if added_before is some(people) { io.print_error(report.of_added_before(matched, people)) }
 }
 
 // Locks the file, if there is one, until the result is dropped. `io.update` would do this, but it

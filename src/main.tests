@@ -746,6 +746,43 @@ test "a merge that's refused gives out no id" with scenarios {
   })
 }
 
+test "the same births again change nobody, and it's said who they were taken for" with scenarios {
+  with_births(() => {
+    expect merge_rows(births, "-o again.kin") == CommandResult {
+      stdout: "Added: 0. In both: 2. Blanks filled: 0.\n",
+      stderr: """
+        Already added: Omar Khoury [13]
+        Already added: Rima Khoury [14]
+        To add someone else with the same name and parents, give their row an id.
+
+        """,
+    }
+
+    expect read_file_bytes("again.kin") == read_file_bytes("o.kin")
+  })
+}
+
+test "any other namesake is a new person, with a warning" with scenarios {
+  with_births(() => {
+    expect merge_rows(",Omar Khoury,007,9\n") == CommandResult {
+      stdout: """
+        New id: Omar Khoury [15]
+        Perhaps recorded twice: Omar Khoury [13] and Omar Khoury [15]
+        Added: 1. In both: 0. Blanks filled: 0.
+
+        """,
+    }
+  })
+}
+
+test "births that are merged at the same time are numbered in turn" with scenarios {
+  with_births(() => {
+    write_file("maya.csv", "id,name,father,mother\n,Maya Khoury,007,9\n")
+    write_file("other.csv", "id,name,father,mother\n,{each("Maya", "Nour")} Khoury,007,9\n")
+    check_concurrent("merge o.kin maya.csv -o o.kin", "merge o.kin other.csv -o o.kin")
+  })
+}
+
 // ## Against a plain model
 
 fn unpacked(file: Str) -> List<merge_model.Row> { rows_of(run_command("unpack {file}").stdout) }

@@ -18,8 +18,23 @@ pub fn of_merge(matching: Matching, merged: Merged) -> Text {
   in_both = matching.in_their_order().filter(person => matching.is_ours(person))
   added = matching.in_their_order().size - in_both.size
   filled = in_both.sum(person => blanks_filled(person, matching))
-  text.add("Added: {added}. In both: {in_both.size}. Blanks filled: {filled}.\n")
+  text.add(counts(added, in_both.size, filled))
   text
+}
+
+// In a repeat, every row is in both.
+pub fn of_repeat(matching: Matching, merged: Merged) -> Text {
+  of_disagreements(matching, merged.settled) + counts(0, matching.in_their_order().size, 0)
+}
+
+fn counts(added: Int, in_both: Int, filled: Int) -> Text {
+  "Added: {added}. In both: {in_both}. Blanks filled: {filled}.\n"
+}
+
+// A real namesake looks the same as a repeat, so the user has to hear of it.
+pub fn of_added_before(matching: Matching, people: [Person]) -> Text {
+  people.map(person => "Already added: {label(person, matching)}\n").join("")
+    + "To add someone else with the same name and parents, give their row an id."
 }
 
 pub fn of_disagreements(matching: Matching, disagreements: [Disagreement]) -> Text {

@@ -1,0 +1,53 @@
+// Merging the same THEIRS again has to change nobody, but a row with no id would be added again.
+// The file has no history, so a repeat is known by OURS being just what that merge would have made.
+import ./labels { Label }
+import ./matching { Matching }
+import ./numbering
+import ./pedigree { Person }
+import ./records { Records }
+
+// If the merge is a repeat, returns the people of ours whom the rows with no id added before, in
+// the order of those rows. `merged` has each of them a second time.
+pub fn added_before(matching: Matching, merged: Records) -> List<Person>? {
+  numbered = matching.numbered()
+  if numbered.is_empty() or not only_adds(numbered.size, matching.ours, merged) { return none }
+
+  earlier = try last_numbered(numbered.size, matching.ours.labels)
+  for place, person in earlier {
+    if not are_alike(person, numbered[place], merged) { return none }
+  }
+
+  if is_any_mentioned(Set.of(earlier), matching) { none } else { earlier }
+}
+
+fn only_adds(count: Size, ours: Records, merged: Records) -> Bool {
+  size = ours.labels.size
+  merged.labels.size == size + count
+    and merged.labels[..size] == ours.labels
+    and merged.pedigree.parents[..size] == ours.pedigree.parents
+}
+
+// Returns those who have the highest numbers, if they're the ones that would be given out next in
+// a family without them.
+fn last_numbered(count: Size, labels: [Label]) -> List<Person>? {
+  by_number = List
+    .filled_by(labels.size, person => u32(person))
+    .filter(person => numbering.is_number(labels[person].id))
+    .sorted_by(person => numbering.rank(labels[person].id))
+
+  first = try Size.of(by_number.size - count)
+  (others, highest) = (by_number[..first], by_number[first..])
+  numbers = numbering.after(others.map(person => labels[person].id[..]), count)
+  if highest.map(person => labels[person].id) == numbers { highest } else { none }
+}
+
+fn are_alike(one: Person, other: Person, records: Records) -> Bool {
+  records.labels[one].name == records.labels[other].name
+    and records.pedigree.parents[one] == records.pedigree.parents[other]
+}
+
+// Neither side can have named someone who had no id until that merge.
+fn is_any_mentioned(people: Set<Person>, matching: Matching) -> Bool {
+  matching.people.any(person => people.has(person))
+    or matching.ours.pedigree.parents.any(links => links.known().any(parent => people.has(parent)))
+}
