@@ -822,3 +822,26 @@ test "a merge agrees with a plain model, and a second one changes nobody" (seed:
     }
   })
 }
+
+test "rows with no id agree with the model, even after some of them were merged" (seed: u32)
+    with scenarios {
+  var rng = random.new(seed)
+  scenarios.run(main, autostart: false, () => {
+    for _ in 0..4 {
+      var case = merge_model.any_case(edit rng)
+      case.add_births(edit rng)
+      check_against_model(case, false)
+
+      // This is a repeat, or just short of one.
+      case.ours = unpacked("ours")
+      match rng.below(4) {
+        0 => {}
+        1 => rng.shuffle(edit case.theirs)
+        2 => _ = case.theirs.remove(rng.below(case.theirs.size))
+        else => case.prefer = "theirs"
+      }
+
+      check_against_model(case, false)
+    }
+  })
+}

@@ -53,24 +53,33 @@ fn is_sound(rows: [Row]) -> Bool {
 }
 
 fn Case.new_id(self, id: Str) -> Text {
-  if with_id(@theirs, id) is none { return id }
+  if id == "" or with_id(@theirs, id) is none { return id }
   @ids.get(id) else @prefix + id
 }
 
 // Returns their rows under their new ids, or none if an input is refused.
 fn Case.renamed(self) -> List<Row>? {
-  var alone = copy @theirs
+  if @theirs.any(row => row.id == "" and row.name == "") { return none }
+  var alone = @theirs.map(row => Row { ..row, id: if row.id == "" { "none yet" } else { row.id } })
   for id in @theirs.flat_map(row => row.parents) {
     if id == "" or with_id(alone, id) is not none { continue }
     alone.push(Row { id, name: (try with_id(@ours, id)).name, parents: ["", ""] })
   }
 
   if not is_sound(alone) or @ids.keys().any(id => with_id(@theirs, id) is none) { return none }
-  rows = @theirs.map(row => {
+  var rows = @theirs.map(row => {
     Row { id: @new_id(row.id), name: row.name, parents: row.parents.map(id => @new_id(id)) }
   })
 
+  for place, row in @theirs {
+    if row.id == "" { rows[place].id = "{highest_number(@ours + rows) + 1}" }
+  }
+
   if Set.of(rows.map(row => row.id)).size < rows.size { none } else { rows }
+}
+
+fn highest_number(rows: [Row]) -> Int {
+  rows.filter_map(row => row.id.parse_digits(10)).max() else 0
 }
 
 fn shown(id: Str, ours: [Row], theirs: [Row]) -> Text {
@@ -80,6 +89,37 @@ fn shown(id: Str, ours: [Row], theirs: [Row]) -> Text {
 
 // Our rows have to be in the order that `unpack` gives, and so do theirs if they're packed.
 pub fn Case.outcome(self) -> Outcome {
+  blank = Row { id: "", name: "", parents: ["", ""] }
+  case = Case { ..self, theirs: @theirs.filter(row => row != blank) }
+  (case.already_merged() else case).first_outcome()
+}
+
+// If this merge turns some smaller family into ours, returns the case with the ids that it gave.
+fn Case.already_merged(self) -> Case? {
+  count = @theirs.count(row => row.id == "")
+  if count == 0 { return none }
+  for first in 1..=highest_number(@ours) {
+    given = List.filled_by(count, place => "{first + place}")
+    smaller = Case { ..self, ours: @ours.filter(row => not given.has(row.id)) }
+    if smaller.ours.size + count != @ours.size { continue }
+    if smaller.ours.any(row => row.parents.any(id => given.has(id))) { continue }
+    family = smaller.first_outcome().family else continue
+    if family.sorted_by(row => row.id) != @ours.sorted_by(row => row.id) { continue }
+
+    var case = copy self
+    for place, row in try smaller.renamed() {
+      if @theirs[place].id != "" { continue }
+      case.theirs[place].id = "row {place}"
+      case.ids["row {place}"] = row.id
+    }
+
+    return case
+  }
+
+  none
+}
+
+fn Case.first_outcome(self) -> Outcome {
   theirs = @renamed() else return Outcome {}
   var family = copy @ours, report = List<Text>(), filled = 0
   for place, their in theirs {
@@ -113,6 +153,10 @@ pub fn Case.outcome(self) -> Outcome {
 
   if report.any(line => not line.contains("; kept ")) { return Outcome { report } }
   if not is_sound(family) { return Outcome {} }
+
+  for place, row in theirs {
+    if @theirs[place].id == "" { report.push("New id: {row.name} [{row.id}]") }
+  }
 
   added = family[@ours.size..]
   for row in added {
@@ -149,6 +193,18 @@ fn any_ids(edit rng: random.Rng) -> List<Int> {
   var ids = List.filled_by(8, id => id)
   rng.shuffle(edit ids)
   ids.first_items(rng.below(8))
+}
+
+// Puts up to three rows with no id among theirs. Often they're all that's left.
+pub fn Case.add_births(edit self, edit rng: random.Rng) {
+  if rng.chance(0.4) { (@theirs, @ids) = ([], Map()) }
+  if rng.chance(0.2) { @prefix = ["0", "1"][rng.below(2)] }
+  parents = (@ours + @theirs).filter_map(row => row.id.to_int())
+  for _ in 0..=rng.below(3) {
+    var row = Row { ..any_rows([99], parents, 0.02, edit rng)[0], id: "" }
+    if row.name == "" and rng.chance(0.9) { row.name = "Nour" }
+    @theirs.insert(rng.below(@theirs.size + 1), row)
+  }
 }
 
 pub fn any_case(edit rng: random.Rng) -> Case {

@@ -44,7 +44,27 @@ def check_disagreeing_over_everyone(ours):
     assert report.endswith(f"Added: 1. In both: {SIZE}. Blanks filled: {fatherless}.\n")
 
 
+def check_numbering_a_million(ours):
+    theirs = "id,name,father,mother\n" + "".join(f",Son {n},1,\n" for n in range(1, SIZE + 1))
+    report = kin("merge", "ours.kin", "-", "-o", "all.kin", table=theirs).splitlines()
+    assert report[:-1] == [f"New id: Son {n} [{SIZE + n}]" for n in range(1, SIZE + 1)]
+    assert report[-1] == f"Added: {SIZE}. In both: 0. Blanks filled: 0."
+    added = [f"{SIZE + n},Son {n},1," for n in range(1, SIZE + 1)]
+    assert sorted(kin("unpack", "all.kin").splitlines()) == sorted(ours.splitlines() + added)
+
+    kin("merge", "all.kin", "-", "-o", "again.kin", table=theirs)
+    assert Path("again.kin").read_bytes() == Path("all.kin").read_bytes()
+
+
+def check_a_number_of_a_million_digits():
+    theirs = f"id,name,father,mother\n,Omar,,\n0{'9' * SIZE},Elias,,\n"
+    report = kin("merge", "ours.kin", "-", "-o", "all.kin", table=theirs)
+    assert report == f"New id: Omar [1{'0' * SIZE}]\nAdded: 2. In both: 0. Blanks filled: 0.\n"
+
+
 our_table = kin("invent", SIZE)
 kin("pack", "-", "-o", "ours.kin", table=our_table)
 check_joining_at_the_founder(our_table)
 check_disagreeing_over_everyone(our_table)
+check_numbering_a_million(our_table)
+check_a_number_of_a_million_digits()

@@ -45,5 +45,14 @@ wait
 expect_exit 0 "$PROGRAM" inspect pair.kin
 expect_text out '10 people'
 
+# Those that have no id each get their own.
+for baby in a b c d e f g h; do
+  printf 'id,name,father,mother\n,%s,,m\n' "$baby" | "$PROGRAM" merge pair.kin - -o pair.kin > out &
+done
+wait
+expect_exit 0 "$PROGRAM" unpack pair.kin
+grep ',[a-h],,m$' out | cut -d, -f1 | sort -n | paste -s -d ' ' - > numbers
+expect_text numbers '9 10 11 12 13 14 15 16'
+
 expect_exit 0 "$PROGRAM" --help
 expect_text out usage
