@@ -72,9 +72,17 @@ pub type Matching {
     person < @ids.size and is_new_id(@ids[person], row, @theirs, @renaming)
   }
 
+  // Someone who is given a number is none of ours, and nobody else that their side names.
+  claim every row in 0..@theirs.row_count {
+    if @theirs.records.labels[row].id.is_empty() {
+      @people[row] >= @ours.labels.size
+        and every other, person in @people { other == row or person != @people[row] }
+    }
+  }
+
   // No two rows are one person, and nobody is made up.
   claim @rows.size == @ids.size
-  claim every row in 0..@theirs.row_count { @rows[@people[row]] == u32(row) }
+  claim every row in 0..@theirs.row_count { @rows[@people[row]] is some(own) and own == row }
   claim every person, place in @rows {
     if place is some(row) { row < @theirs.row_count and @people[row] == person }
   }
@@ -86,7 +94,7 @@ pub type Matching {
 spec fn is_new_id(id: Text, row: Int, theirs: Branch, renaming: Renaming) -> Bool {
   was = theirs.records.labels[row].id
   if row >= theirs.row_count { return id == was }
-  if was.is_empty() { return true }
+  if was.is_empty() { return numbering.is_plain(id) and id.size > 0 }
   if renaming.listed.get(was) is some(listed) { return id == listed }
   id.bytes == renaming.prefix.bytes + was.bytes
 }
@@ -106,13 +114,14 @@ pub fn Matching.of(take ours: Branch, take theirs: Branch, take renaming: Renami
 
   spec our_labels = ours.records.labels
   var numbers = ours.people, people = List<Person>()
-  for row, id in new_ids(ours.records.labels, theirs, renaming) {
+  their_ids = new_ids(ours.records.labels, theirs, renaming)
+  for row, id in their_ids {
     invariant numbers.size >= our_labels.size
     invariant every person, our in our_labels { numbers.entry_list()[person].key == our.id }
 
     invariant every place, entry in numbers.entry_list() { entry.value == place }
     invariant people.size == row and every done, person in people {
-      person < numbers.size and is_new_id(numbers.entry_list()[person].key, done, theirs, renaming)
+      person < numbers.size and numbers.entry_list()[person].key == their_ids[done]
     }
 
     invariant every person in our_labels.size..numbers.size {
@@ -138,22 +147,52 @@ pub fn Matching.of(take ours: Branch, take theirs: Branch, take renaming: Renami
 
 // Returns an id for each of their rows, and then for the parents who have none.
 fn new_ids(ours: [Label], theirs: Branch, renaming: Renaming) -> List<Text> {
-  var ids = List<Text>(), unnumbered = List<Size>()
-  for row, label in theirs.records.labels {
-    if row >= theirs.row_count {
-      ids.push(label.id)
-    } else if label.id.is_empty() {
-      ids.push("")
-      unnumbered.push(row)
-    } else {
-      ids.push(renaming.new_id(label.id))
+  claim result.size == theirs.records.labels.size
+  claim every row, id in result { is_new_id(id, row, theirs, renaming) }
+  claim every row in 0..theirs.row_count {
+    if theirs.records.labels[row].id.is_empty() { is_unshared(row, result, ours) }
+  }
+
+  var ids = List.filled_by(theirs.records.labels.size, row => {
+    id = theirs.records.labels[row].id
+    if row >= theirs.row_count or id.is_empty() { id } else { renaming.new_id(id) }
+  })
+
+  count = theirs.records.labels.count(label => label.id.is_empty())
+  if count == 0 { return ids }
+
+  numbers = numbering.after(ours.map(label => label.id[..]) + ids.map(id => id[..]), count)
+  var given = 0
+  for row in 0..theirs.row_count {
+    invariant ids.size == theirs.records.labels.size and given >= 0
+    invariant every later in given..numbers.size {
+      every id in ids { id != numbers[later] }
+    }
+
+    invariant every other, id in ids {
+      if other < row
+          or not theirs.records.labels[other].id.is_empty()
+          or other >= theirs.row_count {
+        is_new_id(id, other, theirs, renaming)
+      }
+    }
+
+    invariant every done in 0..row {
+      if theirs.records.labels[done].id.is_empty() { is_unshared(done, ids, ours) }
+    }
+
+    if theirs.records.labels[row].id.is_empty() {
+      ids[row] = numbers[given]
+      given += 1
     }
   }
 
-  if unnumbered.is_empty() { return ids }
-  taken = ours.map(label => label.id[..]) + ids.map(id => id[..])
-  for place, number in numbering.after(taken, unnumbered.size) { ids[unnumbered[place]] = number }
   ids
+}
+
+spec fn is_unshared(row: Int, ids: [Text], ours: [Label]) -> Bool {
+  (every label in ours { label.id != ids[row] })
+    and every other, id in ids { other == row or id != ids[row] }
 }
 
 fn Renaming.new_id(self, id: Str) -> Text { @listed.get(id) else "{@prefix}{id}" }

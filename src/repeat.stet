@@ -9,15 +9,32 @@ import ./records { Records }
 // If the merge is a repeat, returns the people of ours whom the rows with no id added before, in
 // the order of those rows. `merged` has each of them a second time.
 pub fn added_before(matching: Matching, merged: Records) -> List<Person>? {
-  numbered = matching.numbered()
-  if numbered.is_empty() or not only_adds(numbered.size, matching.ours, merged) { return none }
+  // Leaving ours as it is loses no name and no parent.
+  claim if result is some(people) { only_adds_copies(people, matching.ours, merged) }
 
-  earlier = try last_numbered(numbered.size, matching.ours.labels)
+  count = matching.numbered().size
+  if count == 0 or not only_adds(count, matching.ours, merged) { return none }
+
+  earlier = try last_numbered(count, matching.ours.labels)
   for place, person in earlier {
-    if not are_alike(person, numbered[place], merged) { return none }
+    if not are_alike(person, u32(matching.ours.labels.size + place), merged) { return none }
   }
 
   if is_any_mentioned(Set.of(earlier), matching) { none } else { earlier }
+}
+
+// Whether `merged` is ours unchanged, and then one more with each of these people's name and
+// parents.
+spec fn only_adds_copies(people: [Person], ours: Records, merged: Records) -> Bool {
+  size = ours.labels.size
+  merged.labels.size == size + people.size
+    and merged.labels[..size] == ours.labels
+    and merged.pedigree.parents[..size] == ours.pedigree.parents
+    and every place, person in people {
+      person < size
+        and merged.labels[size + place].name == ours.labels[person].name
+        and merged.pedigree.parents[size + place] == ours.pedigree.parents[person]
+    }
 }
 
 fn only_adds(count: Size, ours: Records, merged: Records) -> Bool {
@@ -30,6 +47,10 @@ fn only_adds(count: Size, ours: Records, merged: Records) -> Bool {
 // Returns those who have the highest numbers, if they're the ones that would be given out next in
 // a family without them.
 fn last_numbered(count: Size, labels: [Label]) -> List<Person>? {
+  claim if result is some(people) {
+    people.size == count and every person in people { person < labels.size }
+  }
+
   by_number = List
     .filled_by(labels.size, person => u32(person))
     .filter(person => numbering.is_number(labels[person].id))
