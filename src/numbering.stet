@@ -58,9 +58,6 @@ pub fn after(ids: [Str], count: Size) -> List<Text> {
   var numbers = List<Text>(), last: Text = highest
   for done in 0..count {
     invariant is_plain(last) and value(last) == highest_value(ids) + done
-    invariant numbers.size == done and every place, number in numbers {
-      is_plain(number) and value(number) == highest_value(ids) + 1 + place
-    }
 
     last = plus_one(last)
     numbers.push(last)

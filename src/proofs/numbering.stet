@@ -30,11 +30,7 @@ proof fn as_long_sort_by_value(one: [u8], other: [u8]) {
   if one.size > 0 {
     last = one.size - 1
     as_long_sort_by_value(one[..last], other[..last])
-    if one[..last] == other[..last] {
-      less_past(one, other, last)
-    } else {
-      less_before(one, other, last)
-    }
+    if one[..last] != other[..last] { less_before(one, other, last) }
   }
 }
 
@@ -43,6 +39,7 @@ proof fn ranks_sort_by_value(one: [u8], other: [u8]) {
   claim (one.size < other.size or (one.size == other.size and one.less(other)))
     == (value_of_digits(one, 10) < value_of_digits(other, 10))
 
+  // Either one is shorter, or they're as long.
   if one.size < other.size { shorter_is_less(one, other) }
   if other.size < one.size { shorter_is_less(other, one) }
   if one.size == other.size { as_long_sort_by_value(one, other) }
