@@ -13,8 +13,8 @@ pub type Branch {
   pub readonly row_count: Size,
   pub readonly people: Map<Text, Person>,  // the rows that have an id
 }
-  claim @row_count <= @records.labels.size
-  claim if @people.size == @records.labels.size { is_index(@people, @records.labels) }
+  claim @people.size <= @row_count <= @records.labels.size
+  claim if @people.size == @row_count { is_index(@people, @records.labels) }
 
 // Whether the map has the ids of the first people, in their order.
 pub spec fn is_index(people: Map<Text, Person>, labels: [Label]) -> Bool {
