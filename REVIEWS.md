@@ -63,3 +63,67 @@ But each could hurt. The rows that are quoted were merged into a fresh pack of e
    which never marry each other, with parents drawn at random from the generation before. With 20
    generations of 1,000, `relate` across them prints 292 MB. With 30 of 2,000, it had printed nothing
    after 100 s. Among 400 pairs from `invent 1000000`, the longest answer was 12 KB.
+
+## 2027-01-09, at 86accd3
+A second look at the same code, where the review above didn't look. One small bug, in a message. No
+wrong kinship, no panic and no damaged file.
+
+### Tried
+- 21,000 `relate` answers, read back against a separate model: each term, "half" and "double", and
+  every link of every chain and detour. They all agreed.
+- 3,000 tables of awkward cells, with all four separators, through `pack`, `unpack`, a merge into
+  themselves, and three earlier versions' `pack`. The only difference was that a row with nothing but
+  U+FEFF in it is dropped as blank.
+- 5,000 families packed and unpacked, many with sizes at the edge of a word or a block, for the
+  permutation's unproved shortcuts. 8,000 merges in runs of eight, with awkward numbers and prefixes.
+  Each accepted one, when repeated, left the same bytes.
+- Unicode up to U+1FFFF, for case, accents, dashes and invisible characters. Accents work in Latin
+  names, and case fails only in rare letters and scripts. Question 12 has what could matter.
+- Repeated options, arguments that aren't UTF-8, odd file names, pipes and devices as files, and a
+  signal or a closed pipe during the report. A merge that's stopped leaves the old file.
+- A million people with UUIDs and Arabic names that are all different (lookups in 0.8 s, merges in 8 to
+  13 s), 500,000 generations of detours, a loop of a million, and 16,384 columns. `find` took over
+  100 s on a file with a run of 10 million spaces in a name, which no real table has.
+
+### Bug: `relate` says that `find` lists all the namesakes, when it doesn't
+    { echo id,name,father,mother; seq 12 | sed 's/$/,Abdel Karim Khoury,,/'
+      echo '13,Abd el-Karim Khoury,,'; } | kin pack - -o n.kin
+    kin relate n.kin "Abd el-Karim Khoury" 1
+    kin find n.kin "Abd el-Karim Khoury"
+
+**Right:** `relate` says that 13 people are called that, shows ten, and ends "The find command lists
+them all." So following that advice should show all 13, or else the advice should be different.
+
+**Seen:** `find` lists only [13], and exits with 0. Neither command shows [11] or [12]. Without row 13,
+`relate` counts 12 people, and `find` says "no name has those words". Each command matches as
+README.md says, so it's the advice that's false.
+
+### For the owner to decide
+As above, these aren't counted as bugs. k.kin is a fresh pack of examples/khoury.csv.
+
+10. **Two branches give their newborns the same number, and namesakes then become one child.** Merge
+    `,Youssef Khoury,20,` into one copy of k.kin, and `,Youssef Khoury,,21` into another. Both get 23.
+    Merging the copies leaves one Youssef, child of 20 and 21, with only "Blanks filled: 1" to show it.
+    If the second row is `,Youssef Khoury,17,`, the merge is refused, but the only advice is `--prefer`,
+    which drops one baby. README.md warns of namesakes with one id, but numbering makes them likely
+    where cousins are named for a grandfather. Should that advice mention `--ids` too?
+11. **Parting two people with an id that's taken joins one of them to a stranger.** `22,Omar Khoury,17,`
+    is refused, with the advice to list him "with a new id". List `22,18`, not knowing that 18 is taken.
+    The merge succeeds, Omar isn't added, and Grace Walker [18] gets his father. The report has a line
+    for the name, but the file is already saved. Should `--ids` be able to ask for a free number?
+12. **Names that look the same don't match.** With a zero-width non-joiner (U+200C) inside عبدالله, or a
+    zero-width space (U+200B) in Maya Khoury, typing the name finds nobody. Merging Maya again adds her
+    with no "Perhaps recorded twice". Nor does نور find the same name in Arabic presentation forms
+    (U+FEE7 U+FEEE U+FEAD), as text that's copied from a PDF may be. Should these count for nothing?
+13. **Packing the original table again silently loses every birth that was merged since.** Merge
+    `,Salim Khoury,20,` into k.kin, and pack examples/khoury.csv over it: Salim is gone. A merge whose
+    OUT is some other family replaces that too. Should it be said when people would be lost?
+14. **A second `--ids` silently replaces the first.** With `20,99` in the first table and `30,31` in the
+    second, their `20,Youssef Khoury,,` is still taken for ours, who gets their `30,Ziad,20,` as a
+    child. Should a repeated `--ids` be refused?
+15. **A merge that's waiting for its table holds up every other merge into that file, with no message.**
+    So a script that adds a mother, and then prints her baby's row, hangs if it's piped into
+    `kin merge k.kin - -o k.kin`. Should a merge say that it's waiting?
+16. **Ditto marks swallow rows from any column,** and not only from names as in question 7. With a fifth
+    column `place`, the rows `,Omar,20,,Beirut`, `,Rima,20,,"` and `,Ziad,20,,"` add no Ziad. A warning
+    about line breaks in names wouldn't catch that. Should it cover every cell?
