@@ -1,10 +1,7 @@
 # Notes
 
 ## Open questions
-- **Should a row with no id be a new person even when the same table is merged a second time?** The
-  ticket that asked for numbers makes no exception, but that would break rule 12. So the rule wins,
-  just where OURS could be the result of that very merge (see "Rows with no id"). The cost is that a
-  real namesake of the last person numbered, with the same parents, needs an id written in.
+None.
 
 ## Rules that must always hold
 1. The file gives back exactly the people, names and parents that we put in. However names are
@@ -79,6 +76,7 @@
 - A merge is a repeat if OURS is just what it would make of a smaller family. That is, the other rows
   change nobody, and our highest numbers are the ones that these rows would have got, with exactly
   their names and parents, no children, and no other mention in THEIRS or `--ids`. Then the rows count
-  as in both, nobody is numbered, and standard error says who they were taken for.
+  as in both, nobody is numbered, and standard error says who they were taken for. A real namesake
+  needs an id.
 - Anything else isn't a repeat, such as the same table with one more row, or after a higher number has
   been added. Every row with no id is then added, with the usual warning of being recorded twice.
