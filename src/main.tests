@@ -783,6 +783,40 @@ test "births that are merged at the same time are numbered in turn" with scenari
   })
 }
 
+// ## Saving over a family
+
+// Merges these rows into a family, in place.
+fn add_rows(file: Str, rows: Str) -> CommandResult {
+  run_command("merge {file} - -o {file}", input: "id,name,father,mother\n{rows}")
+}
+
+fn would_lose(people: Str) -> CommandResult {
+  refusal("--out would lose {people}. Remove the file first, or save elsewhere")
+}
+
+test "packing the original table again doesn't lose a birth that was merged since" with scenarios {
+  with_tool(() => {
+    expect add_rows("k.kin", ",Salim Khoury,20,").exit_code == 0
+    before = read_file_bytes("k.kin")
+    corrected = khoury.replace("Saab", "Saad").replace("Farid Khoury,1,", "Farid Khoury,1,3")
+    expect run_command("pack - -o k.kin", input: corrected)
+      == would_lose("1 person, Salim Khoury [23]")
+    expect read_file_bytes("k.kin") == before
+
+    expect run_command("pack - -o k.kin", input: "{corrected}23,,,").exit_code == 0
+  })
+}
+
+test "a merge doesn't wipe out another family" with scenarios {
+  with_tool(() => {
+    before = read_file_bytes("k.kin")
+    expect run_command("pack pair.csv -o pair.kin").exit_code == 0
+    expect run_command("merge pair.kin pair.csv -o k.kin")
+      == would_lose("22 people, such as Youssef Khoury [1]")
+    expect read_file_bytes("k.kin") == before
+  })
+}
+
 // ## Against a plain model
 
 fn unpacked(file: Str) -> List<merge_model.Row> { rows_of(run_command("unpack {file}").stdout) }
