@@ -817,6 +817,81 @@ test "a merge doesn't wipe out another family" with scenarios {
   })
 }
 
+const few_files: List<Text> = ["a.kin", "b.kin", "c.kin"]
+
+// Some of these differ only in their case or their zeros.
+const few_ids: List<Text> = ["1", "01", "x", "X", "x1"]
+
+fn ids_in(file: Str) -> List<Text> { unpacked(file).map(row => row.id) }
+
+fn table_with(ids: [Text], name: Str) -> Text {
+  table_of(ids.map(id => merge_model.Row { id, name, parents: ["", ""] }))
+}
+
+// Runs a command that would save these ids, and expects a refusal just if any other would be lost.
+fn check_saving(command: Str, out: Str, new_ids: [Text], is_theirs: Bool) {
+  before = read_file_bytes(out)
+  lost = if before is none or is_theirs {
+    []
+  } else {
+    unpacked(out).filter(row => not new_ids.has(row.id))
+  }
+
+  run = run_command("{command} -o {out}")
+  if lost.first() is some(first) {
+    how_many = if lost.size == 1 { "1 person," } else { "{lost.size} people, such as" }
+    expect run == would_lose("{how_many} {first.name} [{first.id}]")
+    expect read_file_bytes(out) == before
+  } else {
+    expect run.exit_code == 0 and Set.of(ids_in(out)) == Set.of(new_ids)
+  }
+}
+
+test "a save is refused just if it would take an id out of a family other than THEIRS" (seed: u32)
+    with scenarios {
+  var rng = random.new(seed)
+  scenarios.run(main, autostart: false, () => {
+    for step in 0..12 {
+      out = few_files[if step < 2 { step } else { rng.below(3) }]
+      if step < 2 or rng.chance(0.5) {
+        ids = few_ids.filter(_ => rng.chance(0.6))
+        write_file("t.csv", table_with(ids, ["Maya", "MAYA"][rng.below(2)]))
+        check_saving("pack t.csv", out, ids, is_theirs: false)
+      } else {
+        (ours, theirs) = (few_files[rng.below(2)], few_files[rng.below(2)])
+        prefix = ["", "x"][rng.below(2)]
+        ids = ids_in(ours) + ids_in(theirs).map(id => prefix + id)
+        check_saving("merge {ours} ./{theirs} --prefix '{prefix}'", out, ids, out == theirs)
+      }
+    }
+  })
+}
+
+// Each of these saves someone whom the others lack.
+test "two saves at once lose nobody, even if the file is new" with scenarios {
+  out = each("a.kin", "new.kin")
+  first = each("pack b.csv", "merge a.kin b.csv")
+  second = each("pack c.csv", "merge a.kin c.csv")
+  scenarios.run(main, autostart: false, () => {
+    expect run_command("pack - -o a.kin", input: table_with(["a"], "Maya")).exit_code == 0
+    for id in ["b", "c"] { write_file("{id}.csv", table_with(["a", id], "Maya")) }
+    check_concurrent("{first} -o {out}", "{second} -o {out}", busy: ["Try again"])
+  })
+}
+
+test "a family is kept even if it has a placeholder parent, but not if it's damaged"
+    with scenarios {
+  command = each("pack pair.csv -o old.kin", "merge k.kin pair.csv -o old.kin")
+  with_tool(() => {
+    write_file("old.kin", with_placeholders())
+    expect run_command(command).stderr.contains("such as Unknown [0]")
+    expect read_file_bytes("old.kin") == with_placeholders()
+
+    write_file("old.kin", with_placeholders()[..50])
+    expect run_command(command).exit_code == 0
+  })
+}
+
 // ## Against a plain model
 
 fn unpacked(file: Str) -> List<merge_model.Row> { rows_of(run_command("unpack {file}").stdout) }
