@@ -19,6 +19,7 @@ None.
 11. Every parent in the merged family was recorded for that person by one of the two sides.
 12. Merging the same THEIRS into the result again, with the same options, changes nobody.
 13. A number that the program gives out is never anyone else's id in the merged family.
+14. Saving never takes an id out of a readable family file, unless that file is the merge's THEIRS.
 
 ## Other rules
 - A parent's id has to have a row. A placeholder that's nobody's parent is accepted. Direction
@@ -31,6 +32,10 @@ None.
 - `unpack` lists people in the order of the forest of fathers, and not in the table's.
 - `pack` replaces only an empty file, or one that begins as a packed family does. Any other file at
   `--out` has to be removed first.
+- Of the people that a save would lose, the first in `unpack` order is named. A family with a
+  placeholder parent counts as readable.
+- Packs and merges into one file take turns. If two create a new file at once, one is refused,
+  and a merge may have printed its report by then.
 - An id is exact, and wins over a name. A name that several people match is refused with a list of
   them. A query that has only spaces, hyphens and apostrophes matches no name.
 - In a name, look-alikes such as – and ʻ count as hyphens and apostrophes, and any space as a space.
@@ -63,8 +68,8 @@ None.
 - A refusal writes no file, and prints a report only if a disagreement is unsettled. OUT is replaced
   only once the report has been printed, so a report that can't be printed stops the merge. If the
   disk fails after that, the exit code is 1 and OUT stays as it was.
-- `merge` replaces what `pack` would, which includes OURS and a packed THEIRS. Merges into one file
-  take turns. `pack` doesn't wait for them.
+- `merge` replaces what `pack` would, and also a packed THEIRS, even one that's given by `- < FILE`. A
+  copy of THEIRS is like any other family, and so is a file that came through a pipe.
 
 ### Rows with no id
 - Such a row is a new person, who counts as added. It needs a name that isn't shown as empty.

@@ -89,6 +89,12 @@ pub fn Labels.with_id(self, id: Str) -> List<Person> {
   @everyone_who(person => @numbers[person] == number and @stems.get(person) == stem)
 }
 
+// Returns the people whose ids nobody has in the other family.
+pub fn Labels.missing_from(self, other: Labels) -> List<Person> {
+  kept = Set.of(List.filled_by(other.numbers.size, person => other.id(u32(person))))
+  @everyone_who(person => not kept.has(@id(person)))
+}
+
 // Returns the people who have this whole name, however it's spelled and spaced.
 pub fn Labels.with_name(self, name: Str) -> List<Person> {
   wanted = spelling.unspaced(name)

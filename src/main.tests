@@ -8,10 +8,12 @@ import ./merge_model { rows_of, table_of }
 
 const khoury: Str = embed "../examples/khoury.csv"
 const pair = "id,name,father,mother\nn,Nadia,,\nm,Maya,,n\n"
+const grown = "{khoury}23,Salim Khoury,20,\n"
 
 // Runs a test's commands on a machine where the example has been packed as k.kin.
 fn with_tool(scene: fn()) {
-  scenarios.run(main, autostart: false, files: [("k.csv", khoury), ("pair.csv", pair)], () => {
+  files: [(Str, [u8])] = [("k.csv", khoury), ("grown.csv", grown), ("pair.csv", pair)]
+  scenarios.run(main, autostart: false, files: files, () => {
     expect run_command("pack k.csv -o k.kin").exit_code == 0
     scene()
   })
@@ -135,16 +137,16 @@ test "a table that comes by standard input isn't overwritten" with scenarios {
 }
 
 table Source | operand: Str {
-  path       | "pair.csv"
+  path       | "grown.csv"
   pipe       | "-"
 }
 
 // Returns whether `pack` replaced a file that held these bytes. If not, they must still be there.
 fn replaces(source: Source, old_bytes: [u8]) -> Bool {
   write_file("out", old_bytes)
-  exit_code = run_command("pack {source.operand} -o out", input: pair).exit_code
+  exit_code = run_command("pack {source.operand} -o out", input: grown).exit_code
   if exit_code == 0 {
-    expect run_command("unpack out").stdout == pair
+    expect run_command("unpack out").stdout.lines().sorted() == grown.lines().sorted()
   } else {
     expect exit_code == 1 and read_file_bytes("out") == copy old_bytes
   }
@@ -162,11 +164,12 @@ test "pack replaces a family file or an empty one, and nothing else" (source: So
 }
 
 test "whatever fails, the file is the old family or the new one" with scenarios {
-  with_tool(() => check_all_or_nothing("pack pair.csv -o k.kin", reads: ["unpack k.kin"]))
+  out = each("k.kin", "new.kin")
+  with_tool(() => check_all_or_nothing("pack grown.csv -o {out}", reads: ["unpack {out}"]))
 }
 
 table Concurrent | arguments: Str {
-  write          | "pack pair.csv -o k.kin"
+  write          | "pack grown.csv -o k.kin"
   read           | "unpack k.kin"
 }
 
@@ -642,8 +645,9 @@ test "no parent changes if the report can't be printed" with scenarios {
 }
 
 test "whatever fails, the file is our family or the merged one" with scenarios {
+  out = each("b.kin", "new.kin")
   with_branches(() => {
-    check_all_or_nothing("merge b.kin s.kin -o b.kin --prefix BR", reads: ["unpack b.kin"])
+    check_all_or_nothing("merge b.kin s.kin -o {out} --prefix BR", reads: ["unpack {out}"])
   })
 }
 
@@ -897,6 +901,8 @@ test "a family is kept even if it has a placeholder parent, but not if it's dama
 fn unpacked(file: Str) -> List<merge_model.Row> { rows_of(run_command("unpack {file}").stdout) }
 
 fn check_against_model(take case: merge_model.Case, packs_theirs: Bool) {
+  write_file("ours", "")
+  write_file("theirs.kin", "")
   expect run_command("pack - -o ours", input: table_of(case.ours)).exit_code == 0
   case.ours = unpacked("ours")
   write_file("theirs", table_of(case.theirs))

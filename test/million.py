@@ -70,6 +70,10 @@ def check_made_up_family():
     assert sorted(kin("unpack", "big.kin").splitlines()) == sorted(table.splitlines())
     check_lookups(table)
 
+    all_but_one = table[: table.rindex(f"\n{SIZE},")]
+    refusal = kin("pack", "-", "-o", "big.kin", table=all_but_one, exit_code=1)
+    assert "would lose 1 person" in refusal and ids_in(refusal) == [str(SIZE)], refusal
+
     parents = {row[0]: row[2:] for row in csv.reader(table.splitlines())}
     rng = random.Random(1)
     for apart in [1, 10, 1000, 100_000] * 10:
@@ -92,8 +96,8 @@ def check_long_descent():
     """The eldest is also the youngest's half brother, by their mother, 0."""
     rows = "".join(f"{n},,{n - 1},\n" for n in range(2, SIZE))
     table = f"{HEADER}0,,,\n1,,,0\n{rows}{SIZE},,{SIZE - 1},0\n"
-    kin("pack", "-", "-o", "chain.kin", table=table)
-    _, _, descent = kin("relate", "chain.kin", 1, SIZE).partition("Also, though less near, as ")
+    kin("pack", "-", "-o", "descent.kin", table=table)
+    _, _, descent = kin("relate", "descent.kin", 1, SIZE).partition("Also, though less near, as ")
     assert descent.startswith("999997th great-grandfather:") and descent.count("->") == SIZE - 1
 
 

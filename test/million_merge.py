@@ -38,7 +38,7 @@ def check_disagreeing_over_everyone(ours):
     Path("ids.csv").write_text("theirs,ours\n" + "".join(f"{n},{n}\n" for n in people))
     theirs = "id,name,father,mother\n0,Adam,,\n" + "".join(f"{n},Son {n},0,\n" for n in people)
     options = ["--ids", "ids.csv", "--prefer", "theirs"]
-    report = kin("merge", "ours.kin", "-", "-o", "all.kin", *options, table=theirs)
+    report = kin("merge", "ours.kin", "-", "-o", "disputed.kin", *options, table=theirs)
     fatherless = sum(row[2] == "" for row in csv.reader(ours.splitlines()))
     assert report.count("; kept theirs\n") == 2 * SIZE - fatherless
     assert report.endswith(f"Added: 1. In both: {SIZE}. Blanks filled: {fatherless}.\n")
@@ -46,19 +46,19 @@ def check_disagreeing_over_everyone(ours):
 
 def check_numbering_a_million(ours):
     theirs = "id,name,father,mother\n" + "".join(f",Son {n},1,\n" for n in range(1, SIZE + 1))
-    report = kin("merge", "ours.kin", "-", "-o", "all.kin", table=theirs).splitlines()
+    report = kin("merge", "ours.kin", "-", "-o", "born.kin", table=theirs).splitlines()
     assert report[:-1] == [f"New id: Son {n} [{SIZE + n}]" for n in range(1, SIZE + 1)]
     assert report[-1] == f"Added: {SIZE}. In both: 0. Blanks filled: 0."
     added = [f"{SIZE + n},Son {n},1," for n in range(1, SIZE + 1)]
-    assert sorted(kin("unpack", "all.kin").splitlines()) == sorted(ours.splitlines() + added)
+    assert sorted(kin("unpack", "born.kin").splitlines()) == sorted(ours.splitlines() + added)
 
-    kin("merge", "all.kin", "-", "-o", "again.kin", table=theirs)
-    assert Path("again.kin").read_bytes() == Path("all.kin").read_bytes()
+    kin("merge", "born.kin", "-", "-o", "born_again.kin", table=theirs)
+    assert Path("born_again.kin").read_bytes() == Path("born.kin").read_bytes()
 
 
 def check_a_number_of_a_million_digits():
     theirs = f"id,name,father,mother\n,Omar,,\n0{'9' * SIZE},Elias,,\n"
-    report = kin("merge", "ours.kin", "-", "-o", "all.kin", table=theirs)
+    report = kin("merge", "ours.kin", "-", "-o", "long.kin", table=theirs)
     assert report == f"New id: Omar [1{'0' * SIZE}]\nAdded: 2. In both: 0. Blanks filled: 0.\n"
 
 

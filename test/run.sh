@@ -54,5 +54,22 @@ expect_exit 0 "$PROGRAM" unpack pair.kin
 grep ',[a-h],,m$' out | cut -d, -f1 | sort -n | paste -s -d ' ' - > numbers
 expect_text numbers '9 10 11 12 13 14 15 16'
 
+# THEIRS may lose its ids even as standard input, but a copy of it may not.
+cp pair.kin theirs.kin
+cp pair.kin copy.kin
+printf 'id,name,father,mother\n' | "$PROGRAM" pack - -o nobody.kin 2> err
+expect_exit 1 "$PROGRAM" merge nobody.kin - -o copy.kin --prefix BR < theirs.kin
+expect_text err 'would lose 18 people'
+expect_exit 0 "$PROGRAM" merge nobody.kin - -o theirs.kin --prefix BR < theirs.kin
+
+# Of several families that are saved to one new file at the same time, just one gets it.
+for id in 1 2 3 4 5 6 7 8; do
+  printf 'id,name,father,mother\n%s,,,\n' "$id" |
+    { "$PROGRAM" merge nobody.kin - -o new.kin > out 2> err && echo "$id,,," >> saved; } &
+done
+wait
+expect_exit 0 "$PROGRAM" unpack new.kin
+tail -n +2 out | diff saved -
+
 expect_exit 0 "$PROGRAM" --help
 expect_text out usage
