@@ -896,6 +896,28 @@ test "a family is kept even if it has a placeholder parent, but not if it's dama
   })
 }
 
+// ## Two babies with one id
+
+// Runs a test's commands where k.kin and other.kin have each numbered a Youssef Khoury as 23.
+fn with_two_babies(other_parents: Str, scene: fn()) {
+  with_tool(() => {
+    expect run_command("pack k.csv -o other.kin").exit_code == 0
+    expect add_rows("k.kin", ",Youssef Khoury,20,").exit_code == 0
+    expect add_rows("other.kin", ",Youssef Khoury,{other_parents}").exit_code == 0
+    scene()
+  })
+}
+
+test "when two babies become one, the report shows who" with scenarios {
+  with_two_babies(",21", () => {
+    expect run_command("merge k.kin other.kin -o k.kin").stdout == """
+      Filled: Youssef Khoury [23], mother: Lúcia Khoury [21]
+      Added: 0. In both: 23. Blanks filled: 1.
+
+      """
+  })
+}
+
 // ## Against a plain model
 
 fn unpacked(file: Str) -> List<merge_model.Row> { rows_of(run_command("unpack {file}").stdout) }
