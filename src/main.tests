@@ -945,6 +945,17 @@ fn check_against_model(take case: merge_model.Case, packs_theirs: Bool) {
   expect merged.sorted_by(row => row.id)
     == (expected.family else case.ours).sorted_by(row => row.id)
 
+  // Whatever the model says, each cell of ours that was empty and no longer is has a line.
+  for was in case.ours {
+    now = merged.first_where(row => row.id == was.id) else panic("our people are kept")
+    (before, after) = ([was.name] + was.parents, [now.name] + now.parents)
+    for cell, topic in ["name", "father", "mother"] {
+      lines = run.stdout.lines().filter(line => line.contains("[{was.id}], {topic}: "))
+      expect lines.count(line => line.starts_with("Filled: "))
+        == Int(before[cell] == "" and after[cell] != "")
+    }
+  }
+
   // The same merge again changes nobody.
   _ = run_command(command)
   expect unpacked("ours") == merged

@@ -121,7 +121,7 @@ fn Case.already_merged(self) -> Case? {
 
 fn Case.first_outcome(self) -> Outcome {
   theirs = @renamed() else return Outcome {}
-  var family = copy @ours, report = List<Text>(), filled = 0
+  var family = copy @ours, report = List<Text>(), filled = List<Text>()
   for place, their in theirs {
     at = @ours.find_where(row => row.id == their.id) else {
       family.push(their)
@@ -130,7 +130,7 @@ fn Case.first_outcome(self) -> Outcome {
 
     our = @ours[at]
     who = shown(our.id, @ours, theirs)
-    if our.name == "" and their.name != "" { filled += 1 }
+    if our.name == "" and their.name != "" { filled.push("Filled: {who}, name: {their.name}") }
     if their.name != "" and (our.name == "" or @prefer == "theirs") { family[at].name = their.name }
     if our.name != "" and their.name != "" and not agree(our.name, their.name) {
       kept = if @prefer == "theirs" { "; kept theirs" } else { "; kept ours" }
@@ -143,7 +143,7 @@ fn Case.first_outcome(self) -> Outcome {
       if other == "" or other == mine { continue }
       if mine == "" or @prefer == "theirs" { family[at].parents[side] = other }
       if mine == "" {
-        filled += 1
+        filled.push("Filled: {who}, {word}: {shown(other, @ours, theirs)}")
       } else {
         both = "ours {shown(mine, @ours, theirs)}, theirs {shown(other, @ours, theirs)}"
         report.push("{who}, {word}: {both}{if @prefer == "" { "" } else { "; kept {@prefer}" }}")
@@ -154,6 +154,7 @@ fn Case.first_outcome(self) -> Outcome {
   if report.any(line => not line.contains("; kept ")) { return Outcome { report } }
   if not is_sound(family) { return Outcome {} }
 
+  report.extend(filled)
   for place, row in theirs {
     if @theirs[place].id == "" { report.push("New id: {row.name} [{row.id}]") }
   }
@@ -169,7 +170,8 @@ fn Case.first_outcome(self) -> Outcome {
     report.push("Perhaps recorded twice: {pair}")
   }
 
-  report.push("Added: {added.size}. In both: {theirs.size - added.size}. Blanks filled: {filled}.")
+  in_both = theirs.size - added.size
+  report.push("Added: {added.size}. In both: {in_both}. Blanks filled: {filled.size}.")
   Outcome { report, family }
 }
 
