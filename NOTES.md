@@ -20,6 +20,7 @@ None.
 12. Merging the same THEIRS into the result again, with the same options, changes nobody.
 13. A number that the program gives out is never anyone else's id in the merged family.
 14. Saving never takes an id out of a readable family file, unless that file is the merge's THEIRS.
+15. A merge names every blank of ours that it fills.
 
 ## Other rules
 - A parent's id has to have a row. A placeholder that's nobody's parent is accepted. Direction
@@ -62,6 +63,8 @@ None.
 - The report's lines follow the rows of THEIRS, or its `unpack` order, and for one person go name,
   father, mother. Only a settled one ends with the side that's kept. All through the report, people
   have their new ids, and our name for them if we have one, even if theirs is kept.
+- The "Filled" lines come after the disagreements and before the "New id" lines. They're ordered, and
+  show people and names, as the disagreements do. A refused merge prints none.
 - An added person is "perhaps recorded twice" if, in the merged family, one of ours has the same
   father, the same mother and an agreeing name. The name and at least one parent must be known. Of
   several of ours, the first in `unpack` order is given.

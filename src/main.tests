@@ -480,6 +480,7 @@ test "two branches whose ids collide are joined" with scenarios {
         stdout: """
           Youssef Khoury [1], name: ours Youssef Khoury, theirs José Cury; kept ours
           Antoun Khoury [5], name: ours Antoun Khoury, theirs Antônio Cury; kept ours
+          Filled: Antoun Khoury [5], mother: Mariam Saab [2]
           Added: 2. In both: 3. Blanks filled: 1.
 
           """,

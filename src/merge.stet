@@ -10,6 +10,9 @@ pub type Topic = name | parent(Side)
 // `kept` is none if nothing settles it.
 pub data Disagreement { person: Person, topic: Topic, kept: Source? }
 
+// Something that we hadn't recorded of one of our people, and they had.
+pub data Blank { person: Person, topic: Topic }
+
 // At least one of them is unsettled.
 pub data Unsettled { disagreements: List<Disagreement> }
 
@@ -31,7 +34,11 @@ Unsettled is Shown {
 }
 
 // People are numbered as in the matching.
-pub type Merged { pub readonly records: Records, pub readonly settled: List<Disagreement> }
+pub type Merged {
+  pub readonly records: Records,
+  pub readonly settled: List<Disagreement>,
+  pub readonly filled: List<Blank>,
+}
 
 pub fn Merged.of(matching: Matching, prefer: Source?) -> Merged {
   // Nobody is lost.
@@ -83,7 +90,8 @@ pub fn Merged.of(matching: Matching, prefer: Source?) -> Merged {
     mother: kept_parent(u32(person), :mother, matching, preferred),
   })
 
-  Merged { records: Records.of(labels, parents), settled: disagreements }
+  filled = matching.in_their_order().flat_map(person => blanks_filled(person, matching))
+  Merged { records: Records.of(labels, parents), settled: disagreements, filled }
 }
 
 spec fn Merged.keeps_or_tells(
@@ -145,6 +153,25 @@ fn disagreements_over(person: Person, matching: Matching, prefer: Source?) -> Li
 fn names_clash(ours: Str, theirs: Str) -> Bool {
   if ours == theirs or spelling.is_blank(ours) or spelling.is_blank(theirs) { return false }
   spelling.unspaced(ours) != spelling.unspaced(theirs)
+}
+
+fn blanks_filled(person: Person, matching: Matching) -> List<Blank> {
+  if not matching.is_ours(person) { return [] }
+
+  var found = List<Blank>()
+  if spelling.is_blank(matching.name(:ours, person))
+      and not spelling.is_blank(matching.name(:theirs, person)) {
+    found.push(Blank { person, topic: :name })
+  }
+
+  for side in Side.all {
+    if matching.parent(:ours, person, side) is none
+        and matching.parent(:theirs, person, side) is not none {
+      found.push(Blank { person, topic: :parent(side) })
+    }
+  }
+
+  found
 }
 
 fn kept_name(person: Person, matching: Matching, preferred: Source) -> Str {

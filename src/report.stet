@@ -3,22 +3,25 @@ import parallel
 import printf
 import ./labels { Label }
 import ./matching { Matching, Source }
-import ./merge { Disagreement, Merged }
-import ./pedigree { Parents, Person, Side }
+import ./merge { Disagreement, Merged, Topic }
+import ./pedigree { Parents, Person }
 import ./records { Records }
 import ./spelling
 
 pub fn of_merge(matching: Matching, merged: Merged) -> Text {
   var text = of_disagreements(matching, merged.settled)
+  for blank in merged.filled {
+    theirs = account(:theirs, blank.person, blank.topic, matching)
+    text.add("Filled: {subject(blank.person, blank.topic, matching)}: {theirs}\n")
+  }
+
   for person in matching.numbered() { text.add("New id: {label(person, matching)}\n") }
   for (ours, added) in perhaps_twice(matching, merged.records) {
     text.add("Perhaps recorded twice: {label(ours, matching)} and {label(added, matching)}\n")
   }
 
-  in_both = matching.in_their_order().filter(person => matching.is_ours(person))
-  added = matching.in_their_order().size - in_both.size
-  filled = in_both.sum(person => blanks_filled(person, matching))
-  text.add(counts(added, in_both.size, filled))
+  in_both = matching.in_their_order().count(person => matching.is_ours(person))
+  text.add(counts(matching.in_their_order().size - in_both, in_both, merged.filled.size))
   text
 }
 
@@ -40,10 +43,10 @@ pub fn of_added_before(matching: Matching, people: [Person]) -> Text {
 pub fn of_disagreements(matching: Matching, disagreements: [Disagreement]) -> Text {
   var text = ""
   for disagreement in disagreements {
-    topic = if disagreement.topic is :parent(side) { side.name } else { "name" }
-    ours = account(:ours, disagreement, matching)
-    theirs = account(:theirs, disagreement, matching)
-    text.add("{label(disagreement.person, matching)}, {topic}: ours {ours}, theirs {theirs}")
+    (person, topic) = (disagreement.person, disagreement.topic)
+    ours = account(:ours, person, topic, matching)
+    theirs = account(:theirs, person, topic, matching)
+    text.add("{subject(person, topic, matching)}: ours {ours}, theirs {theirs}")
     if disagreement.kept is some(source) { text.add("; kept {source.name}") }
     text.push('\n')
   }
@@ -51,16 +54,20 @@ pub fn of_disagreements(matching: Matching, disagreements: [Disagreement]) -> Te
   text
 }
 
+fn subject(person: Person, topic: Topic, matching: Matching) -> Text {
+  "{label(person, matching)}, {if topic is :parent(side) { side.name } else { "name" }}"
+}
+
 // What one branch has recorded of the matter.
-fn account(source: Source, disagreement: Disagreement, matching: Matching) -> Text {
-  match disagreement.topic {
+fn account(source: Source, person: Person, topic: Topic, matching: Matching) -> Text {
+  match topic {
     :name => {
-      name = matching.name(source, disagreement.person)
+      name = matching.name(source, person)
       printf.replace_control_chars(spelling.without_direction_marks(name))
     }
     :parent(side) => {
-      parent = matching.parent(source, disagreement.person, side)
-        else panic("an unknown parent disagrees with nobody")
+      parent = matching.parent(source, person, side)
+        else panic("an unknown parent disagrees with nobody, and fills no blank")
 
       label(parent, matching).text()
     }
@@ -95,14 +102,4 @@ fn likeness_of(person: Person, merged: Records) -> Likeness? {
   (name, parents) = (merged.labels[person].name[..], merged.pedigree.parents[person])
   if spelling.is_blank(name) or parents == Parents {} { return none }
   Likeness { spelled: spelling.unspaced(name), parents }
-}
-
-fn blanks_filled(person: Person, matching: Matching) -> Int {
-  is_name_filled = spelling.is_blank(matching.name(:ours, person))
-    and not spelling.is_blank(matching.name(:theirs, person))
-
-  Int(is_name_filled) + Side.all.count(side => {
-    matching.parent(:ours, person, side) is none
-      and matching.parent(:theirs, person, side) is not none
-  })
 }

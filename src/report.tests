@@ -16,6 +16,7 @@ test "people have their new ids, and our name for them if we have one" {
     "Maya [2], father: ours Elias [1], theirs José [BRf]; kept theirs",
     "Maya [2], mother: ours Nadia [3], theirs [4]; kept theirs",
     "Elias [1], name: ours Elias, theirs Elie; kept theirs",
+    "Filled: Maya [2], name: Maya",
     "Added: 1. In both: 3. Blanks filled: 1.",
   ]
 }
@@ -24,11 +25,19 @@ test "a name has no direction marks, and can't add a line or drive the terminal"
   matching = matched("1,\u{200f}نور\u{200f},,\n", "1,\"a\nb\u{1b}c\",,\n", ids: "1,1\n")
   expect reported(matching, none)[0]
     == "نور [1], name: ours نور, theirs a\u{fffd}b\u{fffd}c; kept ours"
+
+  blank = matched("1,\u{200f},,\n", "1,\"\u{200f}a\nb\",,\n")
+  expect reported(blank, none)[0] == "Filled: a\u{fffd}b [1], name: a\u{fffd}b"
 }
 
 test "only our blanks count, and a parent with no row isn't in both" {
   matching = matched("1,,,\n2,Elias,,\n3,Nadia,,\n4,Rima,2,3\n", "1,Maya,2,3\n4,,,\n5,Omar,2,3\n")
-  expect reported(matching, none) == ["Added: 1. In both: 2. Blanks filled: 3."]
+  expect reported(matching, none) == [
+    "Filled: Maya [1], name: Maya",
+    "Filled: Maya [1], father: Elias [2]",
+    "Filled: Maya [1], mother: Nadia [3]",
+    "Added: 1. In both: 2. Blanks filled: 3.",
+  ]
 }
 
 // Returns the warnings that adding these rows gives.

@@ -41,6 +41,7 @@ def check_disagreeing_over_everyone(ours):
     report = kin("merge", "ours.kin", "-", "-o", "disputed.kin", *options, table=theirs)
     fatherless = sum(row[2] == "" for row in csv.reader(ours.splitlines()))
     assert report.count("; kept theirs\n") == 2 * SIZE - fatherless
+    assert report.count(", father: Adam [0]\n") == report.count("\nFilled: ") == fatherless
     assert report.endswith(f"Added: 1. In both: {SIZE}. Blanks filled: {fatherless}.\n")
 
 
