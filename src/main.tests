@@ -919,6 +919,25 @@ test "when two babies become one, the report shows who" with scenarios {
   })
 }
 
+test "a refused merge says how to keep both babies" with scenarios {
+  with_two_babies("17,", () => {
+    expect add_rows("k.kin", ",Lina Khoury,,19").exit_code == 0
+    expect run_command("merge k.kin other.kin -o k.kin").stderr == """
+      kin: the two sides disagree, so nothing was merged.
+      To settle the parents, give --prefer ours or --prefer theirs.
+      But they may be two people with one id. To part them, list theirs in --ids with a free id.
+      Next free id: 25
+
+      """
+
+    write_file("apart.csv", "theirs,ours\n23,25\n")
+    expect run_command("merge k.kin other.kin -o k.kin --ids apart.csv").exit_code == 0
+    expect unpacked("k.kin").sorted_by(row => row.id)
+      == rows_of("{khoury}23,Youssef Khoury,20,\n24,Lina Khoury,,19\n25,Youssef Khoury,17,")
+        .sorted_by(row => row.id)
+  })
+}
+
 // ## Against a plain model
 
 fn unpacked(file: Str) -> List<merge_model.Row> { rows_of(run_command("unpack {file}").stdout) }
