@@ -961,6 +961,8 @@ fn check_against_model(take case: merge_model.Case, packs_theirs: Bool) {
   run = run_command(command)
   expect run.stdout == expected.report.map(line => "{line}\n").join("")
   expect run.exit_code == if expected.family is none { 1 } else { 0 }
+  expect run.stderr.contains("may be two people") == (expected.free_id is not none)
+  if expected.free_id is some(id) { expect run.stderr.ends_with("\nNext free id: {id}\n") }
   merged = unpacked("ours")
   expect merged.sorted_by(row => row.id)
     == (expected.family else case.ours).sorted_by(row => row.id)

@@ -13,8 +13,8 @@ pub data Case {
   prefer: Text,  // This is "" if there's no --prefer.
 }
 
-// `family` is none for a refusal.
-pub data Outcome { report: List<Text> = [], family: List<Row>? = none }
+// `family` is none for a refusal. `free_id` is given only if a disagreement is unsettled.
+pub data Outcome { report: List<Text> = [], family: List<Row>? = none, free_id: Int? = none }
 
 pub fn table_of(rows: [Row]) -> Text {
   lines = rows.map(row => "{row.id},{row.name},{row.parents.join(",")}\n")
@@ -151,7 +151,11 @@ fn Case.first_outcome(self) -> Outcome {
     }
   }
 
-  if report.any(line => not line.contains("; kept ")) { return Outcome { report } }
+  if report.any(line => not line.contains("; kept ")) {
+    with_ids = @theirs.map(row => Row { ..row, id: @new_id(row.id) })
+    return Outcome { report, free_id: highest_number(@ours + with_ids) + 1 }
+  }
+
   if not is_sound(family) { return Outcome {} }
 
   report.extend(filled)
