@@ -533,6 +533,8 @@ test "an unsettled disagreement is reported with the rest, and nothing is writte
       stderr: """
         kin: the two sides disagree, so nothing was merged.
         To settle a name, list that person in --ids: with our id if it's one person, or with a new id if it's two.
+        But they may be two people with one id. To part them, list theirs in --ids with a free id.
+        Next free id: 10
 
         """,
     }
@@ -543,6 +545,8 @@ test "an unsettled disagreement is reported with the rest, and nothing is writte
       stderr: """
         kin: the two sides disagree, so nothing was merged.
         To settle the parents, give --prefer ours or --prefer theirs.
+        But they may be two people with one id. To part them, list theirs in --ids with a free id.
+        Next free id: 11
 
         """,
     }

@@ -205,6 +205,16 @@ pub fn Matching.numbered(self) -> List<Person> {
   @in_their_order().filter(person => @their_id(person) == "")
 }
 
+// The number that a row with no id would get doesn't count, since it makes way for any that --ids
+// lists.
+pub fn Matching.next_free_id(self) -> Text {
+  taken: List<Str> = List.filled_by(@ids.size, person => {
+    if @their_id(u32(person)) == "" { "" } else { @ids[person][..] }
+  })
+
+  numbering.after(taken, 1)[0]
+}
+
 fn Matching.their_id(self, person: Person) -> Str? { @theirs.records.labels[try @rows[person]].id }
 
 pub fn Matching.is_ours(self, person: Person) -> Bool { person < @ours.labels.size }

@@ -72,3 +72,21 @@ test refusal {
   "BR ", ""      => "accepted"
   "\u{a0}", ""   => "--prefix can't begin with a space, since an id can't"
 }
+
+fn free_id(our_rows: Str, their_rows: Str, prefix: Str, ids: Str) -> Text {
+  matched(our_rows, their_rows, prefix, ids).next_free_id()
+}
+
+test free_id {
+  "x,,,", "y,,,", "", ""                    => "1"
+  "007,,,", "3,,,", "", ""                  => "8"
+  "1,,,", "99999999999999999999,,,", "", "" => "100000000000000000000"
+
+  // Their new ids count, and not their old ones.
+  "1,,,", "40,,,", "BR", ""                 => "2"
+  "1,,,", "40,,,", "1", ""                  => "141"
+  "1,,,", "40,,,", "", "40,7"               => "8"
+
+  // A row with no id doesn't count.
+  "1,,,", ",Omar,,\n4,,,\n,Rima,,", "", ""  => "5"
+}

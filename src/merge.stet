@@ -14,7 +14,7 @@ pub data Disagreement { person: Person, topic: Topic, kept: Source? }
 pub data Blank { person: Person, topic: Topic }
 
 // At least one of them is unsettled.
-pub data Unsettled { disagreements: List<Disagreement> }
+pub data Unsettled { disagreements: List<Disagreement>, free_id: Text }
 
 Unsettled is Shown {
   fn text(self) -> Text {
@@ -29,6 +29,8 @@ Unsettled is Shown {
       text.add("\nTo settle the parents, give --prefer ours or --prefer theirs.")
     }
 
+    text.add("\nBut they may be two people with one id. To part them, list theirs in --ids ")
+    text.add("with a free id.\nNext free id: {@free_id}")
     text
   }
 }
@@ -76,7 +78,7 @@ pub fn Merged.of(matching: Matching, prefer: Source?) -> Merged {
     matching.in_their_order().flat_map(person => disagreements_over(person, matching, prefer))
 
   if disagreements.any(disagreement => disagreement.kept is none) {
-    fail Unsettled { disagreements }
+    fail Unsettled { disagreements, free_id: matching.next_free_id() }
   }
 
   preferred = prefer else :ours
