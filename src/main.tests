@@ -248,6 +248,20 @@ test "a name is found whatever its spacing, hyphens and apostrophes" with scenar
   })
 }
 
+test "a mark that's typed for an apostrophe counts as one, and is shown as written" with scenarios {
+  name = "Rami Sa{each("´", "`", "ʿ", "ʾ")}ade"
+  table = "id,name,father,mother\n1,Farid,,\n2,{name},1,\n"
+  with_tool(() => {
+    expect run_command("pack - -o s.kin", input: table).exit_code == 0
+    expect run_command("find s.kin Saade").stdout == "{name} [2], child of Farid [1]\n"
+    expect run_command(`relate s.kin "Rami Sa'ade" 1`).stdout.starts_with("{name} [2] is related")
+    expect add_rows("s.kin", "2,Rami Sa'ade,1,").exit_code == 0
+    expect run_command("unpack s.kin").stdout == table
+    expect add_rows("s.kin", ",Rami Sa'ade,1,").stdout
+      .contains("Perhaps recorded twice: {name} [2] and Rami Sa'ade [3]\n")
+  })
+}
+
 test "a query with nothing left matches nobody, even someone with no name" with scenarios {
   with_levantine(() => {
     expect run_command("find f.kin ’-") == refusal("no name has those words")
