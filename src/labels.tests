@@ -109,10 +109,14 @@ table Letter | plain: Str | variant: Str {
   ain        | "ع"        | "عَ"
 }
 
-const fillers: List<Text> = ["", "", "", "-", "'", "’"]
+const fillers: List<Text> = ["-", "–", "'", "‘", "’", "ʻ", "ʼ", "′", "´", "`", "ʿ", "ʾ"]
 const gaps: List<Text> = [" ", " ", "  ", " - ", "\u{a0}", "\u{2009}"]
 
 fn pick<T: Copy>(choices: [T], edit rng: random.Rng) -> T { choices[rng.below(choices.size)] }
+
+fn any_filler(edit rng: random.Rng) -> Text {
+  if rng.chance(0.5) { "" } else { pick(fillers, edit rng) }
+}
 
 fn any_name(max_words: Size, max_letters: Size, edit rng: random.Rng) -> Name {
   List.filled_by(rng.below(max_words + 1), _ => {
@@ -121,12 +125,12 @@ fn any_name(max_words: Size, max_letters: Size, edit rng: random.Rng) -> Name {
 }
 
 fn any_spelling(name: Name, edit rng: random.Rng) -> Text {
-  var text = pick(fillers, edit rng)
+  var text = any_filler(edit rng)
   for index, word in name {
     if index > 0 { text.add(pick(gaps, edit rng)) }
     for letter in word {
       text.add(if rng.chance(0.3) { letter.variant } else { letter.plain })
-      text.add(pick(fillers, edit rng))
+      text.add(any_filler(edit rng))
     }
   }
 

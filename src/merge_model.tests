@@ -31,7 +31,10 @@ pub fn rows_of(table: Str) -> List<Row> {
 fn with_id(rows: [Row], id: Str) -> Row? { rows.first_where(row => row.id == id) }
 
 fn agree(one: Str, other: Str) -> Bool {
-  spelled = [one, other].map(name => name.lower_ascii().replace(" ", "").replace("-", ""))
+  spelled = [one, other].map(
+    name => name.lower_ascii().chars.filter(char => not " -'ʻ´`ʿʾ".contains("{char}"))
+  )
+
   spelled[0] == spelled[1]
 }
 
@@ -183,11 +186,16 @@ fn Case.first_outcome(self) -> Outcome {
 
 const names: List<Text> = ["", "", "Abu Ali", "Abu Ali", "ABU-ALI", "Maya"]
 
+fn any_name(edit rng: random.Rng) -> Text {
+  apostrophe = ["", "'", "ʻ", "´", "`", "ʿ", "ʾ"][rng.below(7)]
+  names[rng.below(names.size)].replace("Ali", "{apostrophe}Ali")
+}
+
 // Fathers are even and mothers odd, and parents have lower ids, apart from `slips`.
 fn any_rows(ids: [Int], parents: [Int], slips: F64, edit rng: random.Rng) -> List<Row> {
   ids.map(id => Row {
     id: "{id}",
-    name: if rng.chance(slips) { "?" } else { names[rng.below(names.size)] },
+    name: if rng.chance(slips) { "?" } else { any_name(edit rng) },
     parents: List.filled_by(2, side => {
       choices = parents.filter(parent => rng.chance(slips) or (parent < id and parent % 2 == side))
       if rng.chance(0.4) { "" } else { rng.choice(choices).map(parent => "{parent}") else "" }
