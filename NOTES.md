@@ -39,7 +39,8 @@ None.
   and a merge may have printed its report by then.
 - An id is exact, and wins over a name. A name that several people match is refused with a list of
   them. A query that has only spaces, hyphens and apostrophes matches no name.
-- In a name, look-alikes such as – and ʻ count as hyphens and apostrophes, and any space as a space.
+- Wherever names are matched, dashes such as – count as hyphens, and any space as a space. These count
+  as apostrophes: ‘ ’ ʻ ʼ ′ ´ \` ʿ ʾ.
 - A refusal shows the name that was asked for without its direction marks, unless it would then be
   someone's id.
 - "Nearest" is the fewest links in all, from both people up to the ancestor. So a tie can mix kinds

@@ -22,12 +22,15 @@ pub fn plain(text: Str) -> Text {
   var kept = ""
   kept.reserve(text.size)
   for char in text_search.fold(text).chars {  // This has turned ’ into ', and a dash into -.
-    if char is '-' | '\'' { continue }
+    if char == '-' or is_apostrophe(char) { continue }
     kept.push_char(if char.is_space() { ' ' } else { char })
   }
 
   kept
 }
+
+// People type ´ and ` for one, and ʿ and ʾ are how ع and ء are written in Latin letters.
+fn is_apostrophe(folded: Char) -> Bool { folded is '\'' | '´' | '`' | 'ʿ' | 'ʾ' }
 
 pub fn unspaced(text: Str) -> Text { plain(text).replace(" ", "") }
 
