@@ -447,6 +447,18 @@ test "a large family's namesakes and parentheses don't flood the screen" with sc
   })
 }
 
+test "find lists all the namesakes that relate counts, however they're spaced" with scenarios {
+  namesakes = List.filled_by(12, id => "{id},Abdel Karim Khoury,,\n").join("")
+  table = "id,name,father,mother\n{namesakes}12,Abd el-Karim Khoury,,\n13,Abdel Karim Khoury Saab,,"
+  with_tool(() => {
+    expect run_command("pack - -o n.kin", input: table).exit_code == 0
+    expect run_command("relate n.kin 'Abd el-Karim Khoury' 0").stderr.contains("13 people")
+    expect run_command("find n.kin Abd el-Karim Khoury").stdout
+      == List.filled_by(12, id => "Abdel Karim Khoury [{id}]\n").join("")
+        + "Abd el-Karim Khoury [12]\n"
+  })
+}
+
 // ## Merging
 
 const beirut = """
