@@ -167,7 +167,17 @@ test "a lookup finds just the right people, however the names and the query are 
     })
 
     expect labels.with_words(typed) == everyone.filter(person => {
-      not query.is_empty() and query.all(word => is_found_in(names[person], word))
+      is_whole = letters_of(names[person]) == letters_of(query)
+      not query.is_empty() and (is_whole or query.all(word => is_found_in(names[person], word)))
     })
+  }
+}
+
+test "whoever has a name is among those who have its words, wherever its spaces fall" (seed: u32) {
+  var rng = random.new(seed)
+  names = List.filled_by(40, _ => any_spelling(any_name(3, 2, edit rng), edit rng))
+  labels = Labels.of(names.map(name => Label { id: "x", name }))
+  for name in names {
+    expect Set.of(labels.with_words(name)).has_all(Set.of(labels.with_name(name)))
   }
 }
