@@ -21,6 +21,7 @@ None.
 13. A number that the program gives out is never anyone else's id in the merged family.
 14. Saving never takes an id out of a readable family file, unless that file is the merge's THEIRS.
 15. A merge names every blank of ours that it fills.
+16. `find` lists everyone that `relate` says has that name.
 
 ## Other rules
 - A parent's id has to have a row. A placeholder that's nobody's parent is accepted. Direction

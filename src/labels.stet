@@ -99,27 +99,25 @@ pub fn Labels.missing_from(self, other: Labels) -> List<Person> {
 pub fn Labels.with_name(self, name: Str) -> List<Person> {
   wanted = spelling.unspaced(name)
   if wanted.is_empty() { return [] }
-  @everyone_named(spelling.unspaced, spelled => spelled == wanted)
+  @everyone_named(spelled => spelling.is_whole(spelled, wanted))
 }
 
-// Returns the people whose names have each word of the query.
+// Returns the people whose names have each word of the query, and all that `with_name` does.
 pub fn Labels.with_words(self, query: Str) -> List<Person> {
   wanted = spelling.plain(query)
-  words = wanted.words().list()
-  if words.is_empty() { return [] }
-  @everyone_named(spelling.plain, spelled => words.all(word => spelling.has_word(spelled, word)))
+  (words, whole) = (wanted.words().list(), spelling.unspaced(query))
+  if whole.is_empty() { return [] }
+  @everyone_named(spelled => {
+    spelling.is_whole(spelled, whole) or words.all(word => spelling.has_word(spelled, word))
+  })
 }
 
 // Respelling is the slow part, so it's done to the dictionaries and not to each person's name. Even
 // those can have an entry for everyone.
-fn Labels.everyone_named(
-  self,
-  respell: pure fn(Str) -> Text,
-  matches: fn(Str) -> Bool,
-) -> List<Person> {
-  firsts = parallel.map(@firsts.entries, entry => respell(entry))
-  middles = parallel.map(@middles.entries, entry => respell(entry))
-  lasts = parallel.map(@lasts.entries, entry => respell(entry))
+fn Labels.everyone_named(self, matches: fn(Str) -> Bool) -> List<Person> {
+  firsts = parallel.map(@firsts.entries, entry => spelling.plain(entry))
+  middles = parallel.map(@middles.entries, entry => spelling.plain(entry))
+  lasts = parallel.map(@lasts.entries, entry => spelling.plain(entry))
   var name = ""
   @everyone_who(person => {
     name.clear()

@@ -34,6 +34,11 @@ fn is_apostrophe(folded: Char) -> Bool { folded is '\'' | '´' | '`' | 'ʿ' | '�
 
 pub fn unspaced(text: Str) -> Text { plain(text).replace(" ", "") }
 
+// Whether the plain name has just these letters, once its spaces are skipped.
+pub fn is_whole(name: Str, letters: Str) -> Bool {
+  runs_on(name, letters) and name.bytes.count(byte => byte != ' ') == letters.size
+}
+
 // Whether the word is inside one of the name's words, or begins where one does and runs on into the
 // next ones. Both are plain.
 pub fn has_word(name: Str, word: Str) -> Bool {

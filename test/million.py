@@ -59,6 +59,7 @@ def check_lookups(table):
     ids = [row[0] for row in csv.reader(table.splitlines()) if row[1] == "Ali Elias Saab"]
     found = kin("find", "big.kin", "alielias-saab").splitlines()
     assert sorted(ids_in(line)[0] for line in found) == sorted(ids)
+    assert kin("find", "big.kin", "Al-ielias Sa´ ab").splitlines() == found
     refusal = kin("relate", "big.kin", "Al-ielias Sa’ab", 1, exit_code=1)
     assert f"{len(ids)} people are called" in refusal, refusal
 
