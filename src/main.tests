@@ -968,6 +968,63 @@ test "a refused merge says how to keep both babies" with scenarios {
   })
 }
 
+// ## One family, from packing to searching
+
+const saades = """
+  id,name,father,mother
+  1,Youssef Khoury,,
+  2,,,
+  3,Elias Khoury,1,2
+  4,Samir Khoury,1,2
+  5,Lúcia Haddad,,
+  6,Rami Sa´ade,,5
+  7,Hala Sa`ade,6,
+  8,Nabil Saʿade,6,
+  9,Wafa Saʾade,6,
+  10,Abdel Karim Khoury,3,
+  11,Abd el-Karim Khoury,4,
+  """
+
+test "a family grows by merges, loses nobody and is searched" with scenarios {
+  theirs = ",Nabil Saade,6,\n12,Tanios Khoury,,5\n2,Mariam Saab,,\n6,Rami Sa'ade,,\n"
+  cousins = "12,Tanios Khoury,4,\n76,Lina Khoury,4,\n5,Lúcia Haddad,1,\n"
+  scenarios.run(main, autostart: false, files: [("apart.csv", "theirs,ours\n12,77\n")], () => {
+    expect run_command("pack - -o o.kin", input: saades).exit_code == 0
+    expect merge_rows(",Tanios Khoury,3,").stdout
+      == "New id: Tanios Khoury [12]\nAdded: 1. In both: 0. Blanks filled: 0.\n"
+    expect run_command("pack - -o o.kin", input: saades)
+      == would_lose("1 person, Tanios Khoury [12]")
+
+    expect merge_rows(theirs, "-o all.kin").stdout == """
+      Filled: Tanios Khoury [12], mother: Lúcia Haddad [5]
+      Filled: Mariam Saab [2], name: Mariam Saab
+      New id: Nabil Saade [13]
+      Perhaps recorded twice: Nabil Saʿade [8] and Nabil Saade [13]
+      Added: 1. In both: 3. Blanks filled: 2.
+
+      """
+
+    // Neither refusal tells of Lúcia's father, since he isn't filled in.
+    disputed = merge_rows(cousins)
+    expect disputed.exit_code == 1 and disputed.stderr.ends_with("Next free id: 77\n")
+    expect disputed.stdout
+      == "Tanios Khoury [12], father: ours Elias Khoury [3], theirs Samir Khoury [4]\n"
+    expect merge_rows(cousins, "-o all.kin --ids apart.csv")
+      == would_lose("1 person, Nabil Saade [13]")
+
+    expect run_command("find o.kin Saade").stdout.lines() == [
+      "Rami Sa´ade [6], child of Lúcia Haddad [5]",
+      "Hala Sa`ade [7], child of Rami Sa´ade [6]",
+      "Nabil Saʿade [8], child of Rami Sa´ade [6]",
+      "Wafa Saʾade [9], child of Rami Sa´ade [6]",
+    ]
+    expect run_command("find o.kin 'Abd el-Karim Khoury'").stdout.lines() == [
+      "Abdel Karim Khoury [10], child of Elias Khoury [3]",
+      "Abd el-Karim Khoury [11], child of Samir Khoury [4]",
+    ]
+  })
+}
+
 // ## Against a plain model
 
 fn unpacked(file: Str) -> List<merge_model.Row> { rows_of(run_command("unpack {file}").stdout) }
