@@ -55,6 +55,21 @@ pub spec fn Labels.spell(self, person: Person, label: Label) -> Bool {
     and label.name.bytes == @firsts.text(person) + @middles.text(person) + @lasts.text(person)
 }
 
+pub spec fn Labels.id_of(self, person: Int) -> [u8] {
+  require 0 <= person < @size()
+
+  @stems.text(person) + digits(@numbers[person])
+}
+
+pub spec fn Labels.has_id(self, id: [u8]) -> Bool {
+  any person in 0..@size() { @id_of(person) == id }
+}
+
+// Whether every id of the other family is in this one.
+pub spec fn Labels.has_ids_of(self, other: Labels) -> Bool {
+  every person in 0..other.size() { @has_id(other.id_of(person)) }
+}
+
 pub fn Labels.of(labels: [Label]) -> Labels {
   require labels.size <= u32.max_value()
   claim result.size() == labels.size
@@ -70,6 +85,8 @@ pub fn Labels.of(labels: [Label]) -> Labels {
 }
 
 pub fn Labels.id(self, person: Person) -> Text {
+  claim result.bytes == @id_of(person)
+
   number = @numbers[person]
   if number == 0 { @stems.get(person) } else { "{@stems.get(person)}{number}" }
 }
@@ -91,6 +108,9 @@ pub fn Labels.with_id(self, id: Str) -> List<Person> {
 
 // Returns the people whose ids nobody has in the other family.
 pub fn Labels.missing_from(self, other: Labels) -> List<Person> {
+  claim every person in result { person < @size() and not other.has_id(@id_of(person)) }
+  claim every person in 0..@size() { other.has_id(@id_of(person)) or result.has(u32(person)) }
+
   kept = Set.of(List.filled_by(other.numbers.size, person => other.id(u32(person))))
   @everyone_who(person => not kept.has(@id(person)))
 }
@@ -104,6 +124,8 @@ pub fn Labels.with_name(self, name: Str) -> List<Person> {
 
 // Returns the people whose names have each word of the query, and all that `with_name` does.
 pub fn Labels.with_words(self, query: Str) -> List<Person> {
+  claim every person in @with_name(query) { result.has(person) }
+
   wanted = spelling.plain(query)
   (words, whole) = (wanted.words().list(), spelling.unspaced(query))
   if whole.is_empty() { return [] }
@@ -114,7 +136,12 @@ pub fn Labels.with_words(self, query: Str) -> List<Person> {
 
 // Respelling is the slow part, so it's done to the dictionaries and not to each person's name. Even
 // those can have an entry for everyone.
-fn Labels.everyone_named(self, matches: fn(Str) -> Bool) -> List<Person> {
+fn Labels.everyone_named(self, matches: pure fn(Str) -> Bool) -> List<Person> {
+  claim every person in result { person < @size() and matches(@plain_name(person)) }
+  claim every person in 0..@size() {
+    if matches(@plain_name(u32(person))) { result.has(u32(person)) }
+  }
+
   firsts = parallel.map(@firsts.entries, entry => spelling.plain(entry))
   middles = parallel.map(@middles.entries, entry => spelling.plain(entry))
   lasts = parallel.map(@lasts.entries, entry => spelling.plain(entry))
@@ -126,6 +153,13 @@ fn Labels.everyone_named(self, matches: fn(Str) -> Bool) -> List<Person> {
     name.add(lasts[@lasts.codes[person]])
     matches(name)
   })
+}
+
+// Only claims call this, since it respells the pieces anew for each person.
+fn Labels.plain_name(self, person: Person) -> Text {
+  spelling.plain(@firsts.get(person))
+    + spelling.plain(@middles.get(person))
+    + spelling.plain(@lasts.get(person))
 }
 
 fn Labels.everyone_who(self, matches: fn(Person) -> Bool) -> List<Person> {

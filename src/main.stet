@@ -102,6 +102,10 @@ fn warn_of_other_columns(text: Str) {
 // Refuses to save the family over a file that has something to lose. A merge has everyone from its
 // own inputs, though perhaps under new ids.
 fn check_replacing(path: Path, family: Family, is_input: Bool) {
+  claim if succeeds {
+    every Family.decode(_) returned replaced { family.labels.has_ids_of(replaced.labels) }
+  }
+
   stat = io.stat(path) else return
   if stat.kind is not :file or stat.size == 0 { return }
 

@@ -208,6 +208,14 @@ pub fn Matching.numbered(self) -> List<Person> {
 // The number that a row with no id would get doesn't count, since it makes way for any that --ids
 // lists.
 pub fn Matching.next_free_id(self) -> Text {
+  // Neither it nor any higher number is taken.
+  claim numbering.is_plain(result) and numbering.value(result) > 0
+  claim every label in @ours.labels { numbering.value(label.id) < numbering.value(result) }
+  claim every row, person in @people {
+    @theirs.records.labels[row].id.is_empty()
+      or numbering.value(@ids[person]) < numbering.value(result)
+  }
+
   taken: List<Str> = List.filled_by(@ids.size, person => {
     if @their_id(u32(person)) == "" { "" } else { @ids[person][..] }
   })

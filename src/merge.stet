@@ -74,8 +74,32 @@ pub fn Merged.of(matching: Matching, prefer: Source?) -> Merged {
     }
   }
 
+  // Each blank of ours that's filled is listed.
+  claim if succeeds {
+    every person, label in matching.ours.labels {
+      if spelling.is_blank(label.name) and result.records.labels[person].name != label.name {
+        result.filled.has(Blank { person: u32(person), topic: :name })
+      }
+    }
+  }
+
+  claim if succeeds {
+    every person, parents in matching.ours.pedigree.parents {
+      every side: Side {
+        if parents.on(side) is none
+            and result.records.pedigree.parents[person].on(side) is not none {
+          result.filled.has(Blank { person: u32(person), topic: :parent(side) })
+        }
+      }
+    }
+  }
+
   disagreements =
     matching.in_their_order().flat_map(person => disagreements_over(person, matching, prefer))
+
+  prove every row in 0..matching.theirs.row_count {
+    covers(disagreements, matching.people[row], matching, prefer)
+  }
 
   if disagreements.any(disagreement => disagreement.kept is none) {
     fail Unsettled { disagreements, free_id: matching.next_free_id() }
@@ -92,8 +116,11 @@ pub fn Merged.of(matching: Matching, prefer: Source?) -> Merged {
     mother: kept_parent(u32(person), :mother, matching, preferred),
   })
 
-  filled = matching.in_their_order().flat_map(person => blanks_filled(person, matching))
-  Merged { records: Records.of(labels, parents), settled: disagreements, filled }
+  Merged {
+    records: Records.of(labels, parents),
+    settled: disagreements,
+    filled: filled_blanks(matching),
+  }
 }
 
 spec fn Merged.keeps_or_tells(
@@ -157,7 +184,29 @@ fn names_clash(ours: Str, theirs: Str) -> Bool {
   spelling.unspaced(ours) != spelling.unspaced(theirs)
 }
 
-fn blanks_filled(person: Person, matching: Matching) -> List<Blank> {
+// Whether the list has each blank of this person of ours that they can fill.
+spec fn has_blanks(list: [Blank], person: Person, matching: Matching) -> Bool {
+  (not spelling.is_blank(matching.name(:ours, person))
+      or spelling.is_blank(matching.name(:theirs, person))
+      or list.has(Blank { person, topic: :name }))
+    and every side: Side {
+      matching.parent(:ours, person, side) is not none
+        or matching.parent(:theirs, person, side) is none
+        or list.has(Blank { person, topic: :parent(side) })
+    }
+}
+
+fn filled_blanks(matching: Matching) -> List<Blank> {
+  claim every person: Person {
+    if matching.is_ours(person) { has_blanks(result, person, matching) }
+  }
+
+  matching.in_their_order().flat_map(person => blanks_of(person, matching))
+}
+
+fn blanks_of(person: Person, matching: Matching) -> List<Blank> {
+  claim if matching.is_ours(person) { has_blanks(result, person, matching) }
+
   if not matching.is_ours(person) { return [] }
 
   var found = List<Blank>()

@@ -6,7 +6,7 @@ spec fn are_digits(id: [u8]) -> Bool {
 }
 
 // An id that isn't a number counts as 0.
-spec fn value(id: [u8]) -> Int {
+pub spec fn value(id: [u8]) -> Int {
   if are_digits(id) { value_of_digits(id, 10) } else { 0 }
 }
 
