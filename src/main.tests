@@ -1025,6 +1025,109 @@ test "a family grows by merges, loses nobody and is searched" with scenarios {
   })
 }
 
+const double_cousins = """
+  ID;Name;Born;Father;Mother
+  1;Youssef Khoury;1880;;
+  2;Mariam Saab;;;
+  3;Tanios Haddad;;;
+  4;Wadad Aoun;;;
+  5;Boutros Khoury;;1;2
+  6;Nadia Khoury;;1;2
+  7;Georges Haddad;;3;4
+  8;Layla Haddad;;3;4
+  9;Elias Khoury;;5;8
+  10;Rima Haddad;;7;6
+  11; Khoury, Maya ;1990;9;10
+  """
+
+test "a spreadsheet's family is asked about, merged into, and saved over another branch's"
+    with scenarios {
+  files: [(Str, [u8])] = [("ours.csv", double_cousins), ("ids.csv", "theirs,ours\nj,1\n")]
+  scenarios.run(main, autostart: false, files: files, () => {
+    packed = run_command("pack ours.csv -o o.kin")
+    expect packed.exit_code == 0 and packed.stdout == "" and packed.stderr.contains("born")
+    expect run_command("relate o.kin 'Elias Khoury' 'Rima Haddad'").stdout == """
+      Elias Khoury [9] is related to Rima Haddad [10] as double first cousin.
+
+      Nearest shared ancestors:
+        Youssef Khoury [1]
+        Mariam Saab [2]
+        Tanios Haddad [3]
+        Wadad Aoun [4]
+
+      As first cousin, through Youssef Khoury [1] and Mariam Saab [2]:
+        Elias Khoury [9]
+          -> father  Boutros Khoury [5]
+          -> parents Youssef Khoury [1] and Mariam Saab [2]
+        Rima Haddad [10]
+          -> mother  Nadia Khoury [6]
+          -> parents Youssef Khoury [1] and Mariam Saab [2]
+
+      As first cousin, through Tanios Haddad [3] and Wadad Aoun [4]:
+        Elias Khoury [9]
+          -> mother  Layla Haddad [8]
+          -> parents Tanios Haddad [3] and Wadad Aoun [4]
+        Rima Haddad [10]
+          -> father  Georges Haddad [7]
+          -> parents Tanios Haddad [3] and Wadad Aoun [4]
+
+      """
+
+    expect run_command("relate o.kin 2 11").stdout == """
+      Mariam Saab [2] is related to Khoury, Maya [11] as great-grandmother.
+
+      Nearest shared ancestor:
+        Mariam Saab [2]
+
+      As great-grandmother, through Mariam Saab [2]:
+        Khoury, Maya [11]
+          -> father  Elias Khoury [9]
+          -> father  Boutros Khoury [5]
+          -> mother  Mariam Saab [2]
+        or, just as near, from Khoury, Maya [11]
+          -> mother  Rima Haddad [10]
+          -> mother  Nadia Khoury [6]
+          -> mother  Mariam Saab [2]
+
+      """
+
+    again = merge_rows(`,"Khoury, Maya",9,10`)
+    expect again.exit_code == 0 and again.stdout == "Added: 0. In both: 1. Blanks filled: 0.\n"
+    expect again.stderr.starts_with("Already added: Khoury, Maya [11]\n")
+    expect merge_rows(",Omar Khoury,9,10\n,Lina Khoury,77,10\n")
+      == refusal(`THEIRS: line 3: neither this table nor OURS has the id "77"`)
+
+    theirs = "id,name,father,mother\nj,José Cury,,\na,Antônio Cury,j,\nn,Ana Cury,a,\n"
+    expect run_command("pack - -o t.kin", input: theirs).exit_code == 0
+    expect run_command("merge o.kin t.kin -o t.kin --prefix BR --ids ids.csv --prefer theirs")
+      == CommandResult {
+        stdout: """
+          Youssef Khoury [1], name: ours Youssef Khoury, theirs José Cury; kept theirs
+          Added: 2. In both: 1. Blanks filled: 0.
+
+          """,
+      }
+
+    expect run_command("unpack t.kin").stdout == """
+      id,name,father,mother
+      1,José Cury,,
+      5,Boutros Khoury,1,2
+      9,Elias Khoury,5,8
+      11,"Khoury, Maya",9,10
+      6,Nadia Khoury,1,2
+      BRa,Antônio Cury,1,
+      BRn,Ana Cury,BRa,
+      2,Mariam Saab,,
+      3,Tanios Haddad,,
+      7,Georges Haddad,3,4
+      10,Rima Haddad,7,6
+      8,Layla Haddad,3,4
+      4,Wadad Aoun,,
+
+      """
+  })
+}
+
 // ## Against a plain model
 
 fn unpacked(file: Str) -> List<merge_model.Row> { rows_of(run_command("unpack {file}").stdout) }
