@@ -1,20 +1,18 @@
-// The command line, and all of the reading and writing.
+// The command line, and all of the reading and writing apart from saving a family (saving.stet).
 import cli
 import error
-import file_changes { Snapshot }
 import io
 import ./branch { Branch }
-import ./damage { Damage }
 import ./explain
 import ./family { Family, signature }
 import ./inspect
 import ./invent
-import ./labels { Label }
 import ./matching { Matching, Renaming }
 import ./merge { Merged, Unsettled }
 import ./records { Records }
 import ./repeat
 import ./report
+import ./saving { Turn }
 
 // Keeps a family tree in a small file, and explains how any two members are related.
 type Command =
@@ -54,21 +52,13 @@ Invent is cli.Cli
 
 fn pack(table: Path?, out: Path) {
   // Records that are refused never replace a file, and what's saved is those that were accepted.
-  claim before io.save(_, saved) {
-    any Records.parse(_) returned source { saved == Family.of(source).encode() }
+  claim before Turn.save(_, saved, merged_files, report) {
+    merged_files.is_empty()
+      and report is none
+      and any Records.parse(_) returned source { saved.encode() == Family.of(source).encode() }
   }
 
-  claim before create(_, saved) {
-    any Records.parse(_) returned source { saved == Family.of(source).encode() }
-  }
-
-  claim before io.save(path, saved) {
-    any check_replacing(checked, family, is_input) returned _ {
-      checked == path and saved == family.encode() and not is_input
-    }
-  }
-
-  claim never uses files except [files.read, io.save, create, io.open_to_write, io.File.lock]
+  claim never uses files except [files.read, Turn.save, io.open_to_write, io.File.lock]
 
   if table is some(path) and io.is_same_file(path, out) {
     fail error.other("--out would overwrite the table")
@@ -78,17 +68,9 @@ fn pack(table: Path?, out: Path) {
   family = Family.of(Records.parse(text))
   warn_of_other_columns(text)
 
-  bytes = family.encode()
-  turn = wait_for_turn(out)
-  if turn is :no_file {
-    create(out, bytes)
-  } else {
-    check_replacing(out, family, is_input: false)
-    io.save(out, bytes)
-  }
-
+  size = saving.wait_for_turn(out).save(family)
   people = Int(family.links.size()).with_noun("person", "people")
-  io.print_error("Packed {people} into {bytes.size.with_commas()} bytes.")
+  io.print_error("Packed {people} into {size.with_commas()} bytes.")
 }
 
 fn table_text(take bytes: List<u8>) -> Text {
@@ -99,64 +81,13 @@ fn warn_of_other_columns(text: Str) {
   for column in records.other_columns(text) { io.print_error("{column}") }
 }
 
-// Refuses to save the family over a file that has something to lose. A merge has everyone from its
-// own inputs, though perhaps under new ids.
-fn check_replacing(path: Path, family: Family, is_input: Bool) {
-  claim if succeeds {
-    every Family.decode(_) returned replaced { family.labels.has_ids_of(replaced.labels) }
-  }
-
-  stat = io.stat(path) else return
-  if stat.kind is not :file or stat.size == 0 { return }
-
-  // A table that's piped in has no path to compare with --out, so this goes by what's there.
-  if io.open(path).read_exact(0, signature.size) != signature {
-    fail error.other("--out would overwrite a file that isn't a packed family")
-  }
-
-  if is_input { return }
-  replaced = Family.decode(io.read(path)) catch Damage(_) { return }
-  lost = replaced.labels.missing_from(family.labels)
-  if lost.first() is some(first) {
-    fail Loss { count: lost.size, first: replaced.labels.get(first) }
-  }
-}
-
-type Loss { count: Size, first: Label }
-
-Loss is Shown {
-  fn text(self) -> Text {
-    how_many = if @count == 1 { "1 person," } else { "{@count.with_commas()} people, such as" }
-    "--out would lose {how_many} {@first}. Remove the file first, or save elsewhere"
-  }
-}
-
-// There's no file to lock yet, so this gives way to any save that gets there first.
-fn create(path: Path, bytes: [u8]) {
-  claim before Snapshot.replace_if_unchanged(seen, _, _, _) { seen.bytes is none }
-  claim never uses files except [Snapshot.replace_if_unchanged]
-
-  missing = Snapshot { bytes: none }
-  missing.replace_if_unchanged(path, bytes) catch io.Error { reason: :changed, .. } {
-    fail error.other("another program has just created --out, so nothing was saved. Try again")
-  }
-}
-
-type Abandoned {}
-
-// Fails as a save would if no file can be made there, but leaves nothing behind.
-fn check_creating(path: Path) {
-  io.save_with(path, _ => fail Abandoned {}) catch Abandoned(_) {}
-}
-
 fn merge_files(our_file: Path, their_file: Path?, options: Merge) {
-  claim before io.save_with(path, _, _) { check_replacing(path, _, _) returned _ }
-  claim before io.save_with(_, _, _) { Merged.of returned _ }
-  claim before create(_, _) { Merged.of returned _ }
-  claim never uses files except [files.read, io.save_with, create, io.open_to_write, io.File.lock]
+  // Only a merge that was accepted is saved, and never without a report.
+  claim before Turn.save(_, _, _, report) { Merged.of returned _ and report is not none }
+  claim never uses files except [files.read, Turn.save, io.open_to_write, io.File.lock]
 
-  out = options.out.path()
-  var turn = wait_for_turn(out)  // It may be an input, which another merge is about to add to.
+  // This comes first, since OUT may be an input that another merge is about to add to.
+  turn = saving.wait_for_turn(options.out.path())
 
   ours = input("OURS", () => Branch.unpack(io.read(our_file)))
   (theirs, their_stat) = input("THEIRS", () => {
@@ -178,50 +109,15 @@ fn merge_files(our_file: Path, their_file: Path?, options: Merge) {
   added_before = repeat.added_before(matched, merged.records)
   is_repeat = added_before is not none
   family = Family.of(if is_repeat { matched.ours } else { merged.records })
-  bytes = family.encode()
   text = if is_repeat {
     report.of_repeat(matched, merged)
   } else {
     report.of_merge(matched, merged)
   }
 
-  is_input = turn.is_for(io.stat(our_file)) or turn.is_for(their_stat)
-  if turn is :no_file { turn = wait_for_turn(out) }  // There may be one by now.
-  check_replacing(out, family, is_input)
-
-  // The file takes its place only after the report, so no parent changes unless that got out.
-  if turn is :no_file {
-    check_creating(out)
-    io.write_stdout(text)
-    create(out, bytes)
-  } else {
-    io.save_with(out, add => {
-      add(bytes)
-      io.write_stdout(text)
-    })
-  }
-
+  merged_files = [io.stat(our_file), their_stat].filter_map(stat => stat)
+  _ = turn.save(family, merged_files, text)
   if added_before is some(people) { io.print_error(report.of_added_before(matched, people)) }
-}
-
-type Turn = locked(io.File) | no_file | not_a_file
-
-fn Turn.is_for(self, stat: io.Stat?) -> Bool {
-  self is :locked(file) and stat is some(other) and other.is_same_file(file.stat())
-}
-
-// Locks the file, if there is one, until the result is dropped. `io.update` would do this, but it
-// can't print.
-fn wait_for_turn(path: Path) -> Turn {
-  loop {
-    stat = io.stat(path) else return :no_file
-    if stat.kind is not :file { return :not_a_file }
-    file = io.open_to_write(path, create: false)
-    file.lock()
-
-    // Whoever had the lock may have put a new file in this one's place.
-    if io.stat(path) is some(now) and now.is_same_file(file.stat()) { return :locked(file) }
-  }
 }
 
 // Reads the file or standard input, which is a file too after `< FILE`.

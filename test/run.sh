@@ -23,6 +23,9 @@ expect_exit 0 "$PROGRAM" pack pair.csv -o pair.kin
 expect_exit 0 "$PROGRAM" unpack pair.kin
 diff pair.csv out
 
+# A family can be packed into a pipe.
+"$PROGRAM" pack pair.csv -o /dev/stdout 2> err | cmp - pair.kin
+
 expect_exit 1 "$PROGRAM" unpack missing
 expect_text err 'no such file or folder'
 
