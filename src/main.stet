@@ -9,8 +9,8 @@ import ./inspect
 import ./invent
 import ./matching { Matching, Renaming }
 import ./merge { Merged, Unsettled }
+import ./outcome { Outcome }
 import ./records { Records }
-import ./repeat
 import ./report
 import ./saving { Turn }
 
@@ -89,6 +89,20 @@ fn merge_files(our_file: Path, their_file: Path?, options: Merge) {
   // This comes first, since OUT may be an input that another merge is about to add to.
   turn = saving.wait_for_turn(options.out.path())
 
+  (matched, their_stat) = match_inputs(our_file, their_file, options)
+  merged = Merged.of(matched, options.prefer) catch Unsettled(unsettled) {
+    print(report.of_disagreements(matched, unsettled.disagreements))
+    fail unsettled
+  }
+
+  outcome = Outcome.of(matched, merged)
+  merged_files = [io.stat(our_file), their_stat].filter_map(stat => stat)
+  _ = turn.save(outcome.family, merged_files, outcome.report)
+  if outcome.warning is some(warning) { io.print_error(warning) }
+}
+
+// Reads a merge's inputs. Returns who is who in them, and which file THEIRS was, if any.
+fn match_inputs(our_file: Path, their_file: Path?, options: Merge) -> (Matching, io.Stat?) {
   ours = input("OURS", () => Branch.unpack(io.read(our_file)))
   (theirs, their_stat) = input("THEIRS", () => {
     (contents, stat) = read_with_stat(their_file)
@@ -100,24 +114,7 @@ fn merge_files(our_file: Path, their_file: Path?, options: Merge) {
     renaming.listed = input("--ids", () => matching.parse_listed(table_text(io.read(file.path()))))
   }
 
-  matched = Matching.of(ours, theirs, renaming)
-  merged = Merged.of(matched, options.prefer) catch Unsettled(unsettled) {
-    print(report.of_disagreements(matched, unsettled.disagreements))
-    fail unsettled
-  }
-
-  added_before = repeat.added_before(matched, merged.records)
-  is_repeat = added_before is not none
-  family = Family.of(if is_repeat { matched.ours } else { merged.records })
-  text = if is_repeat {
-    report.of_repeat(matched, merged)
-  } else {
-    report.of_merge(matched, merged)
-  }
-
-  merged_files = [io.stat(our_file), their_stat].filter_map(stat => stat)
-  _ = turn.save(family, merged_files, text)
-  if added_before is some(people) { io.print_error(report.of_added_before(matched, people)) }
+  (Matching.of(ours, theirs, renaming), their_stat)
 }
 
 // Reads the file or standard input, which is a file too after `< FILE`.
