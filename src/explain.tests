@@ -13,7 +13,7 @@ fn explained(rows: Str, first: Str, second: Str) -> Text {
     }
   }
 
-  family = Family.of(records.Records.parse("id,name,father,mother\n" + lines.values().join("")))
+  family = Family.of(records.Records.parse(samples.heading + lines.values().join("")))
   relation_between(family, family.identify(first), family.identify(second))
 }
 
@@ -194,7 +194,7 @@ test "what's printed for every pair in a tangled family is just their closest ch
   seed: u32,
 ) {
   parents = samples.tangled(seed, 12)
-  var table = "id,name,father,mother\n"
+  var table: Text = samples.heading
   for id, links in parents {
     cells = Side.all.map(side => links.on(side).map(parent => "{parent}") else "")
     table.add("{id},,{cells.join(",")}\n")

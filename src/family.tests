@@ -1,8 +1,8 @@
 import random
 import ./explain
-import ./samples
+import ./samples { heading }
 
-const small = "id,name,father,mother\nI01,Elias Abi Nader,,\nI02,\"Maya, Jr\",I01,n\nn,نادية,,\n"
+const small = "{heading}I01,Elias Abi Nader,,\nI02,\"Maya, Jr\",I01,n\nn,نادية,,\n"
 
 fn small_file() -> List<u8> { Family.of(Records.parse(small)).encode() }
 
@@ -14,7 +14,7 @@ fn resealed(take bytes: List<u8>) -> List<u8> {
 }
 
 test "the layout, worked by hand" {
-  bytes = Family.of(Records.parse("id,name,father,mother\n1,Al B,,\n2,Jo B,,1\n")).encode()
+  bytes = Family.of(Records.parse("{heading}1,Al B,,\n2,Jo B,,1\n")).encode()
   padding = [u8(255); 7]
   expect bytes[..bytes.size - 4] == concat([
     ['K', 'I', 'N', 1, 2, 0, 0, 0],
@@ -30,7 +30,7 @@ test "the layout, worked by hand" {
 }
 
 test "a table comes back from its file" {
-  table = each(small, "id,name,father,mother\n")
+  table = each(small, heading)
   expect Family.decode(Family.of(Records.parse(table)).encode()).to_csv() == table
 }
 
@@ -47,7 +47,7 @@ test "a tangled family comes back from its file, whatever its ids and names hold
   var rng = random.new(seed)
   plain = samples.tangled(seed, rng.below(300))
   ids = List.filled_by(plain.size, person => "{awkward_text(edit rng)}{person}")
-  var rows = List<List<Text>>(), table = "id,name,father,mother\n"
+  var rows = List<List<Text>>(), table: Text = heading
   for person, parents in plain {
     father = parents.father.map(known => ids[known]) else ""
     mother = parents.mother.map(known => ids[known]) else ""
@@ -66,15 +66,14 @@ test "a tangled family comes back from its file, whatever its ids and names hold
 }
 
 test "an id wins over a name" {
-  family = Family.of(Records.parse("id,name,father,mother\nx,Maya,,\nMaya,Rima,,\n"))
+  family = Family.of(Records.parse("{heading}x,Maya,,\nMaya,Rima,,\n"))
   expect family.name([family.identify("Maya")]) == "Rima [Maya]"
   expect family.name([family.identify("maya")]) == "Maya [x]"
 }
 
 test "an id is exact, and a name that several people spell in their own ways is refused" {
-  family = Family.of(
-    Records.parse("id,name,father,mother\n1,Abdel Karim,,\n2,Abdelkarim,,\nAbdel-Karim,Rima,,\n")
-  )
+  family =
+    Family.of(Records.parse("{heading}1,Abdel Karim,,\n2,Abdelkarim,,\nAbdel-Karim,Rima,,\n"))
 
   expect family.name([family.identify("Abdel-Karim")]) == "Rima [Abdel-Karim]"
   expect family.identify("Abdelkarim") fails Unidentified { matches: 2, shown, .. }
@@ -105,13 +104,13 @@ test "no byte causes a panic, even behind a good checksum" {
       }
 
       table = family.to_csv() catch _ { continue }
-      expect table.starts_with("id,name,father,mother\n")
+      expect table.starts_with(heading)
     }
   }
 }
 
 test "a forged file whose two forests make a loop is refused" {
-  var bytes = Family.of(Records.parse("id,name,father,mother\na,,,\nb,,a,\n")).encode()
+  var bytes = Family.of(Records.parse("{heading}a,,,\nb,,a,\n")).encode()
   bytes[16] = 0b1111_0011  // The mothers become (()),
   bytes[25] = 0b01         // with b as the root.
   family = Family.decode(resealed(bytes))
@@ -120,7 +119,7 @@ test "a forged file whose two forests make a loop is refused" {
 }
 
 test "the refusal of a forged loop names its people, from whichever one it's asked" {
-  var bytes = Family.of(Records.parse("id,name,father,mother\nx,,,\na,,x,\nb,,a,\n")).encode()
+  var bytes = Family.of(Records.parse("{heading}x,,,\na,,x,\nb,,a,\n")).encode()
   bytes[16] = 0b1100_1101  // The mothers become ()(()),
   bytes[25] = 0b01_10_00   // with b as the mother of a.
   family = Family.decode(resealed(bytes))
@@ -130,7 +129,7 @@ test "the refusal of a forged loop names its people, from whichever one it's ask
 }
 
 test "a forged file that has one person as both parents is refused" {
-  var bytes = Family.of(Records.parse("id,name,father,mother\na,,,\nb,,a,\n")).encode()
+  var bytes = Family.of(Records.parse("{heading}a,,,\nb,,a,\n")).encode()
   bytes[16] = 0b1111_0011  // The mothers become (()), as the fathers are.
   family = Family.decode(resealed(bytes))
   expect family.to_csv() fails :father_and_mother(Label { id: "a", .. })

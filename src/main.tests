@@ -5,9 +5,10 @@ import server/scenarios {
   CommandResult, check_all_or_nothing, check_concurrent, read_file_bytes, run_command, write_file,
 }
 import ./merge_model { rows_of, table_of }
+import ./samples { heading }
 
 const khoury: Str = embed "../examples/khoury.csv"
-const pair = "id,name,father,mother\nn,Nadia,,\nm,Maya,,n\n"
+const pair = "{heading}n,Nadia,,\nm,Maya,,n\n"
 const grown = "{khoury}23,Salim Khoury,20,\n"
 
 // Runs a test's commands on a machine where the example has been packed as k.kin.
@@ -21,6 +22,17 @@ fn with_tool(scene: fn()) {
 
 fn refusal(message: Str) -> CommandResult {
   CommandResult { exit_code: 1, stderr: "kin: {message}\n" }
+}
+
+fn would_lose(people: Str) -> CommandResult {
+  refusal("--out would lose {people}. Remove the file first, or save elsewhere")
+}
+
+fn unpacked(file: Str) -> List<merge_model.Row> { rows_of(run_command("unpack {file}").stdout) }
+
+// Merges a table, which is given without its heading, into a family. OUT is that file by default.
+fn merge_rows(ours: Str, rows: Str, out: Str? = none, options: Str = "") -> CommandResult {
+  run_command("merge {ours} - -o {out else ours} {options}", input: heading + rows)
 }
 
 test "unpack gives back every row" with scenarios {
@@ -91,7 +103,7 @@ test "a placeholder that's a parent is refused, and nothing is written" with sce
   )
 
   with_tool(() => {
-    expect run_command("pack - -o t.kin", input: "id,name,father,mother\n{rows}") == refusal(
+    expect run_command("pack - -o t.kin", input: heading + rows) == refusal(
       "{placeholder} is a placeholder, and can't be a parent. Leave the parent's cell empty or, "
         + "for one real person, use another id or name"
     )
@@ -110,8 +122,7 @@ fn with_placeholders() -> List<u8> {
 test "a file that was packed with placeholders as parents still opens" with scenarios {
   with_tool(() => {
     write_file("old.kin", with_placeholders())
-    expect run_command("unpack old.kin").stdout
-      == "id,name,father,mother\n0,Unknown,,\n1,Maya,0,?\n?,,,\n"
+    expect run_command("unpack old.kin").stdout == "{heading}0,Unknown,,\n1,Maya,0,?\n?,,,\n"
     expect run_command("find old.kin maya").stdout == "Maya [1], child of Unknown [0] and [?]\n"
     expect run_command("relate old.kin 0 1").stdout
       .starts_with("Unknown [0] is related to Maya [1] as father.")
@@ -154,8 +165,10 @@ fn replaces(source: Source, old_bytes: [u8]) -> Bool {
   exit_code == 0
 }
 
-test "pack replaces a family file or an empty one, and nothing else" (source: Source, other: Text)
-    with scenarios {
+test "pack replaces a family that it adds to, a damaged one or an empty file, but no text" (
+  source: Source,
+  other: Text,
+) with scenarios {
   with_tool(() => {
     packed = read_file_bytes("k.kin") else panic("the example was packed")
     expect replaces(source, packed) and replaces(source, packed[..100]) and replaces(source, "")
@@ -199,8 +212,7 @@ test "find tells namesakes apart" with scenarios {
   })
 }
 
-const levantine = """
-  id,name,father,mother
+const levantine = heading + """
   1,Youssef Khoury,,
   2,,,
   3,Abdel Karim Khoury,1,2
@@ -250,14 +262,14 @@ test "a name is found whatever its spacing, hyphens and apostrophes" with scenar
 
 test "a mark that's typed for an apostrophe counts as one, and is shown as written" with scenarios {
   name = "Rami Sa{each("´", "`", "ʿ", "ʾ")}ade"
-  table = "id,name,father,mother\n1,Farid,,\n2,{name},1,\n"
+  table = "{heading}1,Farid,,\n2,{name},1,\n"
   with_tool(() => {
     expect run_command("pack - -o s.kin", input: table).exit_code == 0
     expect run_command("find s.kin Saade").stdout == "{name} [2], child of Farid [1]\n"
     expect run_command(`relate s.kin "Rami Sa'ade" 1`).stdout.starts_with("{name} [2] is related")
-    expect add_rows("s.kin", "2,Rami Sa'ade,1,").exit_code == 0
+    expect merge_rows("s.kin", "2,Rami Sa'ade,1,").exit_code == 0
     expect run_command("unpack s.kin").stdout == table
-    expect add_rows("s.kin", ",Rami Sa'ade,1,").stdout
+    expect merge_rows("s.kin", ",Rami Sa'ade,1,").stdout
       .contains("Perhaps recorded twice: {name} [2] and Rami Sa'ade [3]\n")
   })
 }
@@ -290,7 +302,7 @@ fn transcript(around: Str) -> List<CommandResult> {
     "1,{around}Unknown{around},,\n2,,1,",
     "1,{name},,\n2,{around},,\n3,{name},1,2\n4,Maya{around},1,2",
   ] {
-    packed = run_command("pack - -o m.kin", input: "id,name,father,mother\n{rows}")
+    packed = run_command("pack - -o m.kin", input: heading + rows)
     if packed.exit_code != 0 { said.push(packed) }
   }
 
@@ -437,7 +449,7 @@ test "a family of nobody is still a family" with scenarios {
 }
 
 test "a large family's namesakes and parentheses don't flood the screen" with scenarios {
-  table = "id,name,father,mother\n" + List.filled_by(41, id => "{id},Ali,,\n").join("")
+  table = heading + List.filled_by(41, id => "{id},Ali,,\n").join("")
   with_tool(() => {
     expect run_command("pack - -o ali.kin", input: table).exit_code == 0
     lines = run_command("relate ali.kin Ali 0").stderr.lines()
@@ -449,7 +461,7 @@ test "a large family's namesakes and parentheses don't flood the screen" with sc
 
 test "find lists all the namesakes that relate counts, however they're spaced" with scenarios {
   namesakes = List.filled_by(12, id => "{id},Abdel Karim Khoury,,\n").join("")
-  table = "id,name,father,mother\n{namesakes}12,Abd el-Karim Khoury,,\n13,Abdel Karim Khoury Saab,,"
+  table = "{heading}{namesakes}12,Abd el-Karim Khoury,,\n13,Abdel Karim Khoury Saab,,"
   with_tool(() => {
     expect run_command("pack - -o n.kin", input: table).exit_code == 0
     expect run_command("relate n.kin 'Abd el-Karim Khoury' 0").stderr.contains("13 people")
@@ -461,8 +473,7 @@ test "find lists all the namesakes that relate counts, however they're spaced" w
 
 // ## Merging
 
-const beirut = """
-  id,name,father,mother
+const beirut = heading + """
   1,Youssef Khoury,,
   2,Mariam Saab,,
   3,Salma Karam,,
@@ -473,8 +484,7 @@ const beirut = """
   8,Lina Khoury,7,
   """
 
-const brazil = """
-  id,name,father,mother
+const brazil = heading + """
   1,José Cury,,
   2,MARIAM SAAB,,
   3,Antônio Cury,1,2
@@ -482,7 +492,7 @@ const brazil = """
   5,João Cury,3,4
   """
 
-const news = "id,name,father,mother\n7,Farid Khoury,,2\n8,Omar Khoury,4,\n9,Lina Khoury,7,\n"
+const news = "{heading}7,Farid Khoury,,2\n8,Omar Khoury,4,\n9,Lina Khoury,7,\n"
 
 // Runs a test's commands on a machine where the two branches have been packed as b.kin and s.kin.
 fn with_branches(scene: fn()) {
@@ -600,7 +610,7 @@ test "--ids parts two babies, and someone who may be recorded twice stays" with 
 test "a loop that neither side has alone is refused, with no report" with scenarios {
   with_branches(() => {
     before = read_file_bytes("b.kin")
-    loop_rows = "id,name,father,mother\n1,Youssef Khoury,7,\n" + each("", "7,,,2\n")
+    loop_rows = "{heading}1,Youssef Khoury,7,\n" + each("", "7,,,2\n")
     expect run_command("merge b.kin - -o b.kin --prefer ours", input: loop_rows) == refusal(
       "Youssef Khoury [1] would be their own ancestor: Youssef Khoury [1], "
         + "child of Farid Khoury [7], child of Youssef Khoury [1]"
@@ -619,8 +629,8 @@ test "a refusal says which input is at fault, and writes nothing" with scenarios
     write_file("cut.kin", packed[..50])
     write_file("later.kin", concat(["KIN", [2], packed[4..]]))
     write_file("old.kin", with_placeholders())
-    write_file("unknown.csv", "id,name,father,mother\n?,,,\n1,,?,\n")
-    write_file("stranger.csv", "id,name,father,mother\n9,,77,\n")
+    write_file("unknown.csv", "{heading}?,,,\n1,,?,\n")
+    write_file("stranger.csv", "{heading}9,,77,\n")
     cases: List<(Text, Text)> = [
       ("cut.kin s.kin", "OURS: {damaged}"),
       ("news.csv s.kin", "OURS: can't use this file: it isn't a family file"),
@@ -646,7 +656,8 @@ test "a refusal says which input is at fault, and writes nothing" with scenarios
   })
 }
 
-test "merge replaces only what pack would, and prints no report if it can't save" with scenarios {
+test "merge replaces an empty file or a family whose ids it has, and reports only if it can save"
+    with scenarios {
   with_branches(() => {
     merge_into = "merge b.kin news.csv --ids apart.csv --prefer ours -o"
     for table in ["news.csv", "apart.csv"] {
@@ -695,8 +706,7 @@ test "two merges into one file take turns, so neither loses the other's people" 
 
 // ## Rows with no id
 
-const before_births = """
-  id,name,father,mother
+const before_births = heading + """
   1,Youssef Khoury,,
   2,Mariam Saab,,
   007,Farid Khoury,1,2
@@ -707,15 +717,11 @@ const before_births = """
 
 const births = ",Omar Khoury,007,9\n,,,\n ,Rima Khoury,007,9\n"
 
-fn merge_rows(rows: Str, options: Str = "-o o.kin") -> CommandResult {
-  run_command("merge o.kin - {options}", input: "id,name,father,mother\n{rows}")
-}
-
 // Runs a test's commands on a machine where o.kin has that family, with the births merged in.
 fn with_births(scene: fn()) {
   scenarios.run(main, autostart: false, () => {
     expect run_command("pack - -o o.kin", input: before_births).exit_code == 0
-    expect merge_rows(births) == CommandResult {
+    expect merge_rows("o.kin", births) == CommandResult {
       stdout: """
         New id: Omar Khoury [13]
         New id: Rima Khoury [14]
@@ -734,7 +740,7 @@ test "newborns get the next numbers, however long those are" with scenarios {
       == "Rima Khoury [14], child of Farid Khoury [007] and Salma Karam [9]\n"
 
     long = ",Nour Haddad,099999999999999999999,12\n099999999999999999999,Georges Haddad,,\n"
-    expect merge_rows(long) == CommandResult {
+    expect merge_rows("o.kin", long) == CommandResult {
       stdout: "New id: Nour Haddad [100000000000000000000]\nAdded: 2. In both: 0. Blanks filled: 0.\n",
     }
   })
@@ -751,15 +757,16 @@ test "a new id has no prefix, and is told between the disagreements and warnings
 
   with_births(() => {
     write_file("ids.csv", "theirs,ours\n1,1\n3,20\n")
-    expect merge_rows(rows, "-o all.kin --prefix BR --ids ids.csv") == CommandResult {
-      stdout: """
-        Youssef Khoury [1], name: ours Youssef Khoury, theirs José Cury; kept ours
-        New id: Pedro Cury [21]
-        Perhaps recorded twice: Lina Khoury [12] and Lina Khoury [BR50]
-        Added: 4. In both: 1. Blanks filled: 0.
+    expect merge_rows("o.kin", rows, out: "all.kin", options: "--prefix BR --ids ids.csv")
+      == CommandResult {
+        stdout: """
+          Youssef Khoury [1], name: ours Youssef Khoury, theirs José Cury; kept ours
+          New id: Pedro Cury [21]
+          Perhaps recorded twice: Lina Khoury [12] and Lina Khoury [BR50]
+          Added: 4. In both: 1. Blanks filled: 0.
 
-        """,
-    }
+          """,
+      }
 
     expect run_command("find all.kin Pedro").stdout
       == "Pedro Cury [21], child of Antônio Cury [BR2] and Clara Lima [20]\n"
@@ -768,12 +775,12 @@ test "a new id has no prefix, and is told between the disagreements and warnings
 
 test "a merge that's refused gives out no id" with scenarios {
   with_births(() => {
-    expect merge_rows(",Maya Khoury,007,9\n,,007,9\n", "-o no.kin")
+    expect merge_rows("o.kin", ",Maya Khoury,007,9\n,,007,9\n", out: "no.kin")
       == refusal("THEIRS: line 3: a row with no id needs a name")
-    expect merge_rows(",Maya Khoury,9,\n", "-o no.kin")
+    expect merge_rows("o.kin", ",Maya Khoury,9,\n", out: "no.kin")
       == refusal("Salma Karam [9] is recorded as both a father and a mother")
 
-    disputed = merge_rows(",Elias Khoury,007,9\n12,Lina Khoury,007,2\n", "-o no.kin")
+    disputed = merge_rows("o.kin", ",Elias Khoury,007,9\n12,Lina Khoury,007,2\n", out: "no.kin")
     expect disputed.exit_code == 1
     expect disputed.stdout
       == "Lina Khoury [12], mother: ours Salma Karam [9], theirs Mariam Saab [2]\n"
@@ -783,7 +790,7 @@ test "a merge that's refused gives out no id" with scenarios {
 
 test "the same births again change nobody, and it's said who they were taken for" with scenarios {
   with_births(() => {
-    expect merge_rows(births, "-o again.kin") == CommandResult {
+    expect merge_rows("o.kin", births, out: "again.kin") == CommandResult {
       stdout: "Added: 0. In both: 2. Blanks filled: 0.\n",
       stderr: """
         Already added: Omar Khoury [13]
@@ -799,7 +806,7 @@ test "the same births again change nobody, and it's said who they were taken for
 
 test "any other namesake is a new person, with a warning" with scenarios {
   with_births(() => {
-    expect merge_rows(",Omar Khoury,007,9\n") == CommandResult {
+    expect merge_rows("o.kin", ",Omar Khoury,007,9\n") == CommandResult {
       stdout: """
         New id: Omar Khoury [15]
         Perhaps recorded twice: Omar Khoury [13] and Omar Khoury [15]
@@ -812,26 +819,17 @@ test "any other namesake is a new person, with a warning" with scenarios {
 
 test "births that are merged at the same time are numbered in turn" with scenarios {
   with_births(() => {
-    write_file("maya.csv", "id,name,father,mother\n,Maya Khoury,007,9\n")
-    write_file("other.csv", "id,name,father,mother\n,{each("Maya", "Nour")} Khoury,007,9\n")
+    write_file("maya.csv", "{heading},Maya Khoury,007,9\n")
+    write_file("other.csv", "{heading},{each("Maya", "Nour")} Khoury,007,9\n")
     check_concurrent("merge o.kin maya.csv -o o.kin", "merge o.kin other.csv -o o.kin")
   })
 }
 
 // ## Saving over a family
 
-// Merges these rows into a family, in place.
-fn add_rows(file: Str, rows: Str) -> CommandResult {
-  run_command("merge {file} - -o {file}", input: "id,name,father,mother\n{rows}")
-}
-
-fn would_lose(people: Str) -> CommandResult {
-  refusal("--out would lose {people}. Remove the file first, or save elsewhere")
-}
-
 test "packing the original table again doesn't lose a birth that was merged since" with scenarios {
   with_tool(() => {
-    expect add_rows("k.kin", ",Salim Khoury,20,").exit_code == 0
+    expect merge_rows("k.kin", ",Salim Khoury,20,").exit_code == 0
     before = read_file_bytes("k.kin")
     corrected = khoury.replace("Saab", "Saad").replace("Farid Khoury,1,", "Farid Khoury,1,3")
     expect run_command("pack - -o k.kin", input: corrected)
@@ -933,8 +931,8 @@ test "a family is kept even if it has a placeholder parent, but not if it's dama
 fn with_two_babies(other_parents: Str, scene: fn()) {
   with_tool(() => {
     expect run_command("pack k.csv -o other.kin").exit_code == 0
-    expect add_rows("k.kin", ",Youssef Khoury,20,").exit_code == 0
-    expect add_rows("other.kin", ",Youssef Khoury,{other_parents}").exit_code == 0
+    expect merge_rows("k.kin", ",Youssef Khoury,20,").exit_code == 0
+    expect merge_rows("other.kin", ",Youssef Khoury,{other_parents}").exit_code == 0
     scene()
   })
 }
@@ -951,7 +949,7 @@ test "when two babies become one, the report shows who" with scenarios {
 
 test "a refused merge says how to keep both babies" with scenarios {
   with_two_babies("17,", () => {
-    expect add_rows("k.kin", ",Lina Khoury,,19").exit_code == 0
+    expect merge_rows("k.kin", ",Lina Khoury,,19").exit_code == 0
     expect run_command("merge k.kin other.kin -o k.kin").stderr == """
       kin: the two sides disagree, so nothing was merged.
       To settle the parents, give --prefer ours or --prefer theirs.
@@ -970,8 +968,7 @@ test "a refused merge says how to keep both babies" with scenarios {
 
 // ## One family, from packing to searching
 
-const saades = """
-  id,name,father,mother
+const saades = heading + """
   1,Youssef Khoury,,
   2,,,
   3,Elias Khoury,1,2
@@ -990,12 +987,12 @@ test "a family grows by merges, loses nobody and is searched" with scenarios {
   cousins = "12,Tanios Khoury,4,\n76,Lina Khoury,4,\n5,Lúcia Haddad,1,\n"
   scenarios.run(main, autostart: false, files: [("apart.csv", "theirs,ours\n12,77\n")], () => {
     expect run_command("pack - -o o.kin", input: saades).exit_code == 0
-    expect merge_rows(",Tanios Khoury,3,").stdout
+    expect merge_rows("o.kin", ",Tanios Khoury,3,").stdout
       == "New id: Tanios Khoury [12]\nAdded: 1. In both: 0. Blanks filled: 0.\n"
     expect run_command("pack - -o o.kin", input: saades)
       == would_lose("1 person, Tanios Khoury [12]")
 
-    expect merge_rows(theirs, "-o all.kin").stdout == """
+    expect merge_rows("o.kin", theirs, out: "all.kin").stdout == """
       Filled: Tanios Khoury [12], mother: Lúcia Haddad [5]
       Filled: Mariam Saab [2], name: Mariam Saab
       New id: Nabil Saade [13]
@@ -1005,11 +1002,11 @@ test "a family grows by merges, loses nobody and is searched" with scenarios {
       """
 
     // Neither refusal tells of Lúcia's father, since he isn't filled in.
-    disputed = merge_rows(cousins)
+    disputed = merge_rows("o.kin", cousins)
     expect disputed.exit_code == 1 and disputed.stderr.ends_with("Next free id: 77\n")
     expect disputed.stdout
       == "Tanios Khoury [12], father: ours Elias Khoury [3], theirs Samir Khoury [4]\n"
-    expect merge_rows(cousins, "-o all.kin --ids apart.csv")
+    expect merge_rows("o.kin", cousins, out: "all.kin", options: "--ids apart.csv")
       == would_lose("1 person, Nabil Saade [13]")
 
     expect run_command("find o.kin Saade").stdout.lines() == [
@@ -1091,13 +1088,13 @@ test "a spreadsheet's family is asked about, merged into, and saved over another
 
       """
 
-    again = merge_rows(`,"Khoury, Maya",9,10`)
+    again = merge_rows("o.kin", `,"Khoury, Maya",9,10`)
     expect again.exit_code == 0 and again.stdout == "Added: 0. In both: 1. Blanks filled: 0.\n"
     expect again.stderr.starts_with("Already added: Khoury, Maya [11]\n")
-    expect merge_rows(",Omar Khoury,9,10\n,Lina Khoury,77,10\n")
+    expect merge_rows("o.kin", ",Omar Khoury,9,10\n,Lina Khoury,77,10\n")
       == refusal(`THEIRS: line 3: neither this table nor OURS has the id "77"`)
 
-    theirs = "id,name,father,mother\nj,José Cury,,\na,Antônio Cury,j,\nn,Ana Cury,a,\n"
+    theirs = "{heading}j,José Cury,,\na,Antônio Cury,j,\nn,Ana Cury,a,\n"
     expect run_command("pack - -o t.kin", input: theirs).exit_code == 0
     expect run_command("merge o.kin t.kin -o t.kin --prefix BR --ids ids.csv --prefer theirs")
       == CommandResult {
@@ -1108,8 +1105,7 @@ test "a spreadsheet's family is asked about, merged into, and saved over another
           """,
       }
 
-    expect run_command("unpack t.kin").stdout == """
-      id,name,father,mother
+    expect run_command("unpack t.kin").stdout == heading + """
       1,José Cury,,
       5,Boutros Khoury,1,2
       9,Elias Khoury,5,8
@@ -1129,8 +1125,6 @@ test "a spreadsheet's family is asked about, merged into, and saved over another
 }
 
 // ## Against a plain model
-
-fn unpacked(file: Str) -> List<merge_model.Row> { rows_of(run_command("unpack {file}").stdout) }
 
 fn check_against_model(take case: merge_model.Case, packs_theirs: Bool) {
   write_file("ours", "")

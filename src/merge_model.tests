@@ -1,5 +1,5 @@
-// A slow, plain merge of rows of text, written from the ticket's words. It shares no code with the
-// real one.
+// A slow, plain merge of rows of text, which follows the rules in README.md and NOTES.md. It shares
+// no code with the real one.
 import random
 
 // `parents` has the father's id and the mother's, or "" for one who is unknown.

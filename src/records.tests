@@ -3,7 +3,7 @@ import random
 import ./samples
 
 fn refusal(rows: Str) -> Text {
-  _ = Records.parse("id,name,father,mother\n{rows}") catch e { return "{e}" }
+  _ = Records.parse(samples.heading + rows) catch e { return "{e}" }
   "accepted"
 }
 
