@@ -1,39 +1,120 @@
 // These tests run the real main on a simulated machine.
 import codec
 import random
-import server/scenarios {
-  CommandResult, check_all_or_nothing, check_concurrent, read_file_bytes, run_command, write_file,
-}
+import server/scenarios { CommandResult, read_file_bytes, run_command, write_file }
 import ./merge_model { rows_of, table_of }
 import ./samples { heading }
 
-const khoury: Str = embed "../examples/khoury.csv"
-const pair = "{heading}n,Nadia,,\nm,Maya,,n\n"
-const grown = "{khoury}23,Salim Khoury,20,\n"
+// ## Helpers, which the other files of such tests share
+
+// Runs a test's commands on a machine that has just these files.
+pub fn with_files(files: [(Str, [u8])], scene: fn()) {
+  scenarios.run(main, autostart: false, files: files, scene)
+}
+
+pub fn refusal(message: Str) -> CommandResult {
+  CommandResult { exit_code: 1, stderr: "kin: {message}\n" }
+}
+
+pub fn would_lose(people: Str) -> CommandResult {
+  refusal("--out would lose {people}. Remove the file first, or save elsewhere")
+}
+
+pub fn unpacked(file: Str) -> List<merge_model.Row> { rows_of(run_command("unpack {file}").stdout) }
+
+// Merges a table, which is given without its heading, into a family. OUT is that file by default.
+pub fn merge_rows(ours: Str, rows: Str, out: Str? = none, options: Str = "") -> CommandResult {
+  run_command("merge {ours} - -o {out else ours} {options}", input: heading + rows)
+}
+
+// ## Machines that start with a family
+
+pub const khoury: Str = embed "../examples/khoury.csv"
+pub const pair = "{heading}n,Nadia,,\nm,Maya,,n\n"
+pub const grown = "{khoury}23,Salim Khoury,20,\n"
 
 // Runs a test's commands on a machine where the example has been packed as k.kin.
-fn with_tool(scene: fn()) {
+pub fn with_tool(scene: fn()) {
   files: [(Str, [u8])] = [("k.csv", khoury), ("grown.csv", grown), ("pair.csv", pair)]
-  scenarios.run(main, autostart: false, files: files, () => {
+  with_files(files, () => {
     expect run_command("pack k.csv -o k.kin").exit_code == 0
     scene()
   })
 }
 
-fn refusal(message: Str) -> CommandResult {
-  CommandResult { exit_code: 1, stderr: "kin: {message}\n" }
+// An earlier version packed this from "0,Unknown,,", "1,Maya,0,?" and "?,,,".
+pub fn with_placeholders() -> List<u8> {
+  codec.from_hex(
+    "4b494e0103000000d3ffffffffffffffcdffffffffffffff021803013000013f0000022400000102"
+      + "0307556e6b6e6f776e044d617961000000022401000000000100000000ff9c9c13"
+  ) else panic("it's hex")
 }
 
-fn would_lose(people: Str) -> CommandResult {
-  refusal("--out would lose {people}. Remove the file first, or save elsewhere")
+const beirut = heading + """
+  1,Youssef Khoury,,
+  2,Mariam Saab,,
+  3,Salma Karam,,
+  4,Boutros Khoury,1,2
+  5,Antoun Khoury,1,
+  6,Maya Khoury,4,
+  7,Farid Khoury,1,3
+  8,Lina Khoury,7,
+  """
+
+const brazil = heading + """
+  1,José Cury,,
+  2,MARIAM SAAB,,
+  3,Antônio Cury,1,2
+  4,Beatriz Souza,,
+  5,João Cury,3,4
+  """
+
+const news = "{heading}7,Farid Khoury,,2\n8,Omar Khoury,4,\n9,Lina Khoury,7,\n"
+
+// Runs a test's commands on a machine where the two branches have been packed as b.kin and s.kin.
+pub fn with_branches(scene: fn()) {
+  files: [(Str, [u8])] = [
+    ("news.csv", news),
+    ("pairs.csv", "theirs,ours\n1,1\n2,2\n3,5\n"),
+    ("apart.csv", "theirs,ours\n8,10\n"),
+  ]
+
+  with_files(files, () => {
+    expect run_command("pack - -o b.kin", input: beirut).exit_code == 0
+    expect run_command("pack - -o s.kin", input: brazil).exit_code == 0
+    scene()
+  })
 }
 
-fn unpacked(file: Str) -> List<merge_model.Row> { rows_of(run_command("unpack {file}").stdout) }
+const before_births = heading + """
+  1,Youssef Khoury,,
+  2,Mariam Saab,,
+  007,Farid Khoury,1,2
+  9,Salma Karam,,
+  12,Lina Khoury,007,9
+  BR40,Ana Cury,,
+  """
 
-// Merges a table, which is given without its heading, into a family. OUT is that file by default.
-fn merge_rows(ours: Str, rows: Str, out: Str? = none, options: Str = "") -> CommandResult {
-  run_command("merge {ours} - -o {out else ours} {options}", input: heading + rows)
+pub const births = ",Omar Khoury,007,9\n,,,\n ,Rima Khoury,007,9\n"
+
+// Runs a test's commands on a machine where o.kin has that family, with the births merged in.
+pub fn with_births(scene: fn()) {
+  with_files([], () => {
+    expect run_command("pack - -o o.kin", input: before_births).exit_code == 0
+    expect merge_rows("o.kin", births) == CommandResult {
+      stdout: """
+        New id: Omar Khoury [13]
+        New id: Rima Khoury [14]
+        Added: 2. In both: 0. Blanks filled: 0.
+
+        """,
+    }
+
+    scene()
+  })
 }
+
+// ## pack and unpack
 
 test "unpack gives back every row" with scenarios {
   with_tool(() => {
@@ -111,14 +192,6 @@ test "a placeholder that's a parent is refused, and nothing is written" with sce
   })
 }
 
-// An earlier version packed this from "0,Unknown,,", "1,Maya,0,?" and "?,,,".
-fn with_placeholders() -> List<u8> {
-  codec.from_hex(
-    "4b494e0103000000d3ffffffffffffffcdffffffffffffff021803013000013f0000022400000102"
-      + "0307556e6b6e6f776e044d617961000000022401000000000100000000ff9c9c13"
-  ) else panic("it's hex")
-}
-
 test "a file that was packed with placeholders as parents still opens" with scenarios {
   with_tool(() => {
     write_file("old.kin", with_placeholders())
@@ -137,60 +210,6 @@ test "the wrong file is refused" with scenarios {
     expect run_command("unpack x") == refusal(`"x": no such file or folder`)
     expect run_command("pack k.csv").exit_code == 2
   })
-}
-
-test "a table that comes by standard input isn't overwritten" with scenarios {
-  with_tool(() => {
-    expect run_command("pack - -o k.csv", input: khoury)
-      == refusal("--out would overwrite a file that isn't a packed family")
-    expect read_file_bytes("k.csv") == copy khoury.bytes
-  })
-}
-
-table Source | operand: Str {
-  path       | "grown.csv"
-  pipe       | "-"
-}
-
-// Returns whether `pack` replaced a file that held these bytes. If not, they must still be there.
-fn replaces(source: Source, old_bytes: [u8]) -> Bool {
-  write_file("out", old_bytes)
-  exit_code = run_command("pack {source.operand} -o out", input: grown).exit_code
-  if exit_code == 0 {
-    expect run_command("unpack out").stdout.lines().sorted() == grown.lines().sorted()
-  } else {
-    expect exit_code == 1 and read_file_bytes("out") == copy old_bytes
-  }
-
-  exit_code == 0
-}
-
-test "pack replaces a family that it adds to, a damaged one or an empty file, but no text" (
-  source: Source,
-  other: Text,
-) with scenarios {
-  with_tool(() => {
-    packed = read_file_bytes("k.kin") else panic("the example was packed")
-    expect replaces(source, packed) and replaces(source, packed[..100]) and replaces(source, "")
-    for text in [pair, "KIN,{pair}", "{other}\n"] { expect not replaces(source, text) }
-  })
-}
-
-test "whatever fails, the file is the old family or the new one" with scenarios {
-  out = each("k.kin", "new.kin")
-  with_tool(() => check_all_or_nothing("pack grown.csv -o {out}", reads: ["unpack {out}"]))
-}
-
-table Concurrent | arguments: Str {
-  write          | "pack grown.csv -o k.kin"
-  read           | "unpack k.kin"
-}
-
-test "two commands at once act as if one ran after the other" (
-  first: Concurrent,
-  second: Concurrent,
-) with scenarios {
-  with_tool(() => check_concurrent(first.arguments, second.arguments))
 }
 
 test "a reader that goes away ends the tool with 141" with scenarios {
@@ -473,42 +492,6 @@ test "find lists all the namesakes that relate counts, however they're spaced" w
 
 // ## Merging
 
-const beirut = heading + """
-  1,Youssef Khoury,,
-  2,Mariam Saab,,
-  3,Salma Karam,,
-  4,Boutros Khoury,1,2
-  5,Antoun Khoury,1,
-  6,Maya Khoury,4,
-  7,Farid Khoury,1,3
-  8,Lina Khoury,7,
-  """
-
-const brazil = heading + """
-  1,José Cury,,
-  2,MARIAM SAAB,,
-  3,Antônio Cury,1,2
-  4,Beatriz Souza,,
-  5,João Cury,3,4
-  """
-
-const news = "{heading}7,Farid Khoury,,2\n8,Omar Khoury,4,\n9,Lina Khoury,7,\n"
-
-// Runs a test's commands on a machine where the two branches have been packed as b.kin and s.kin.
-fn with_branches(scene: fn()) {
-  files: [(Str, [u8])] = [
-    ("news.csv", news),
-    ("pairs.csv", "theirs,ours\n1,1\n2,2\n3,5\n"),
-    ("apart.csv", "theirs,ours\n8,10\n"),
-  ]
-
-  scenarios.run(main, autostart: false, files: files, () => {
-    expect run_command("pack - -o b.kin", input: beirut).exit_code == 0
-    expect run_command("pack - -o s.kin", input: brazil).exit_code == 0
-    scene()
-  })
-}
-
 test "two branches whose ids collide are joined" with scenarios {
   with_branches(() => {
     expect run_command("merge b.kin s.kin -o all.kin --prefix BR --ids pairs.csv")
@@ -656,83 +639,7 @@ test "a refusal says which input is at fault, and writes nothing" with scenarios
   })
 }
 
-test "merge replaces an empty file or a family whose ids it has, and reports only if it can save"
-    with scenarios {
-  with_branches(() => {
-    merge_into = "merge b.kin news.csv --ids apart.csv --prefer ours -o"
-    for table in ["news.csv", "apart.csv"] {
-      before = read_file_bytes(table)
-      expect run_command("{merge_into} {table}")
-        == refusal("--out would overwrite a file that isn't a packed family")
-      expect read_file_bytes(table) == before
-    }
-
-    expect run_command("{merge_into} no/x.kin") == refusal(`"no/x.kin": no such file or folder`)
-    write_file("empty", "")
-    expect run_command("{merge_into} empty").exit_code == 0
-    expect run_command("{merge_into} s.kin").exit_code == 0
-    expect read_file_bytes("s.kin") == read_file_bytes("empty")
-  })
-}
-
-test "no parent changes if the report can't be printed" with scenarios {
-  with_branches(() => {
-    before = read_file_bytes("b.kin")
-    process =
-      scenarios.start_command("merge b.kin news.csv -o b.kin --prefer theirs --ids apart.csv")
-    process.close_output()
-    expect process.wait_for_exit(1m) == 1
-    expect read_file_bytes("b.kin") == before
-  })
-}
-
-test "whatever fails, the file is our family or the merged one" with scenarios {
-  out = each("b.kin", "new.kin")
-  with_branches(() => {
-    check_all_or_nothing("merge b.kin s.kin -o {out} --prefix BR", reads: ["unpack {out}"])
-  })
-}
-
-test "two merges into one file take turns, so neither loses the other's people" with scenarios {
-  second = each(
-    "merge b.kin s.kin -o b.kin --prefix SP",
-    "merge b.kin s.kin -o x.kin --prefix SP",
-    "unpack b.kin",
-  )
-  with_branches(() => {
-    check_concurrent("merge b.kin s.kin -o b.kin --prefix BR", second)
-  })
-}
-
 // ## Rows with no id
-
-const before_births = heading + """
-  1,Youssef Khoury,,
-  2,Mariam Saab,,
-  007,Farid Khoury,1,2
-  9,Salma Karam,,
-  12,Lina Khoury,007,9
-  BR40,Ana Cury,,
-  """
-
-const births = ",Omar Khoury,007,9\n,,,\n ,Rima Khoury,007,9\n"
-
-// Runs a test's commands on a machine where o.kin has that family, with the births merged in.
-fn with_births(scene: fn()) {
-  scenarios.run(main, autostart: false, () => {
-    expect run_command("pack - -o o.kin", input: before_births).exit_code == 0
-    expect merge_rows("o.kin", births) == CommandResult {
-      stdout: """
-        New id: Omar Khoury [13]
-        New id: Rima Khoury [14]
-        Added: 2. In both: 0. Blanks filled: 0.
-
-        """,
-    }
-
-    scene()
-  })
-}
 
 test "newborns get the next numbers, however long those are" with scenarios {
   with_births(() => {
@@ -817,114 +724,6 @@ test "any other namesake is a new person, with a warning" with scenarios {
   })
 }
 
-test "births that are merged at the same time are numbered in turn" with scenarios {
-  with_births(() => {
-    write_file("maya.csv", "{heading},Maya Khoury,007,9\n")
-    write_file("other.csv", "{heading},{each("Maya", "Nour")} Khoury,007,9\n")
-    check_concurrent("merge o.kin maya.csv -o o.kin", "merge o.kin other.csv -o o.kin")
-  })
-}
-
-// ## Saving over a family
-
-test "packing the original table again doesn't lose a birth that was merged since" with scenarios {
-  with_tool(() => {
-    expect merge_rows("k.kin", ",Salim Khoury,20,").exit_code == 0
-    before = read_file_bytes("k.kin")
-    corrected = khoury.replace("Saab", "Saad").replace("Farid Khoury,1,", "Farid Khoury,1,3")
-    expect run_command("pack - -o k.kin", input: corrected)
-      == would_lose("1 person, Salim Khoury [23]")
-    expect read_file_bytes("k.kin") == before
-
-    expect run_command("pack - -o k.kin", input: "{corrected}23,,,").exit_code == 0
-  })
-}
-
-test "a merge doesn't wipe out another family" with scenarios {
-  with_tool(() => {
-    before = read_file_bytes("k.kin")
-    expect run_command("pack pair.csv -o pair.kin").exit_code == 0
-    expect run_command("merge pair.kin pair.csv -o k.kin")
-      == would_lose("22 people, such as Youssef Khoury [1]")
-    expect read_file_bytes("k.kin") == before
-  })
-}
-
-const few_files: List<Text> = ["a.kin", "b.kin", "c.kin"]
-
-// Some of these differ only in their case or their zeros.
-const few_ids: List<Text> = ["1", "01", "x", "X", "x1"]
-
-fn ids_in(file: Str) -> List<Text> { unpacked(file).map(row => row.id) }
-
-fn table_with(ids: [Text], name: Str) -> Text {
-  table_of(ids.map(id => merge_model.Row { id, name, parents: ["", ""] }))
-}
-
-// Runs a command that would save these ids, and expects a refusal just if any other would be lost.
-fn check_saving(command: Str, out: Str, new_ids: [Text], is_theirs: Bool) {
-  before = read_file_bytes(out)
-  lost = if before is none or is_theirs {
-    []
-  } else {
-    unpacked(out).filter(row => not new_ids.has(row.id))
-  }
-
-  run = run_command("{command} -o {out}")
-  if lost.first() is some(first) {
-    how_many = if lost.size == 1 { "1 person," } else { "{lost.size} people, such as" }
-    expect run == would_lose("{how_many} {first.name} [{first.id}]")
-    expect read_file_bytes(out) == before
-  } else {
-    expect run.exit_code == 0 and Set.of(ids_in(out)) == Set.of(new_ids)
-  }
-}
-
-test "a save is refused just if it would take an id out of a family other than THEIRS" (seed: u32)
-    with scenarios {
-  var rng = random.new(seed)
-  scenarios.run(main, autostart: false, () => {
-    for step in 0..12 {
-      out = few_files[if step < 2 { step } else { rng.below(3) }]
-      if step < 2 or rng.chance(0.5) {
-        ids = few_ids.filter(_ => rng.chance(0.6))
-        write_file("t.csv", table_with(ids, ["Maya", "MAYA"][rng.below(2)]))
-        check_saving("pack t.csv", out, ids, is_theirs: false)
-      } else {
-        (ours, theirs) = (few_files[rng.below(2)], few_files[rng.below(2)])
-        prefix = ["", "x"][rng.below(2)]
-        ids = ids_in(ours) + ids_in(theirs).map(id => prefix + id)
-        check_saving("merge {ours} ./{theirs} --prefix '{prefix}'", out, ids, out == theirs)
-      }
-    }
-  })
-}
-
-// Each of these saves someone whom the others lack.
-test "two saves at once lose nobody, even if the file is new" with scenarios {
-  out = each("a.kin", "new.kin")
-  first = each("pack b.csv", "merge a.kin b.csv")
-  second = each("pack c.csv", "merge a.kin c.csv")
-  scenarios.run(main, autostart: false, () => {
-    expect run_command("pack - -o a.kin", input: table_with(["a"], "Maya")).exit_code == 0
-    for id in ["b", "c"] { write_file("{id}.csv", table_with(["a", id], "Maya")) }
-    check_concurrent("{first} -o {out}", "{second} -o {out}", busy: ["Try again"])
-  })
-}
-
-test "a family is kept even if it has a placeholder parent, but not if it's damaged"
-    with scenarios {
-  command = each("pack pair.csv -o old.kin", "merge k.kin pair.csv -o old.kin")
-  with_tool(() => {
-    write_file("old.kin", with_placeholders())
-    expect run_command(command).stderr.contains("such as Unknown [0]")
-    expect read_file_bytes("old.kin") == with_placeholders()
-
-    write_file("old.kin", with_placeholders()[..50])
-    expect run_command(command).exit_code == 0
-  })
-}
-
 // ## Two babies with one id
 
 // Runs a test's commands where k.kin and other.kin have each numbered a Youssef Khoury as 23.
@@ -985,7 +784,7 @@ const saades = heading + """
 test "a family grows by merges, loses nobody and is searched" with scenarios {
   theirs = ",Nabil Saade,6,\n12,Tanios Khoury,,5\n2,Mariam Saab,,\n6,Rami Sa'ade,,\n"
   cousins = "12,Tanios Khoury,4,\n76,Lina Khoury,4,\n5,Lúcia Haddad,1,\n"
-  scenarios.run(main, autostart: false, files: [("apart.csv", "theirs,ours\n12,77\n")], () => {
+  with_files([("apart.csv", "theirs,ours\n12,77\n")], () => {
     expect run_command("pack - -o o.kin", input: saades).exit_code == 0
     expect merge_rows("o.kin", ",Tanios Khoury,3,").stdout
       == "New id: Tanios Khoury [12]\nAdded: 1. In both: 0. Blanks filled: 0.\n"
@@ -1040,7 +839,7 @@ const double_cousins = """
 test "a spreadsheet's family is asked about, merged into, and saved over another branch's"
     with scenarios {
   files: [(Str, [u8])] = [("ours.csv", double_cousins), ("ids.csv", "theirs,ours\nj,1\n")]
-  scenarios.run(main, autostart: false, files: files, () => {
+  with_files(files, () => {
     packed = run_command("pack ours.csv -o o.kin")
     expect packed.exit_code == 0 and packed.stdout == "" and packed.stderr.contains("born")
     expect run_command("relate o.kin 'Elias Khoury' 'Rima Haddad'").stdout == """
@@ -1170,7 +969,7 @@ fn check_against_model(take case: merge_model.Case, packs_theirs: Bool) {
 test "a merge agrees with a plain model, and a second one changes nobody" (seed: u32)
     with scenarios {
   var rng = random.new(seed)
-  scenarios.run(main, autostart: false, () => {
+  with_files([], () => {
     for _ in 0..10 {
       check_against_model(merge_model.any_case(edit rng), rng.chance(0.5))
     }
@@ -1180,7 +979,7 @@ test "a merge agrees with a plain model, and a second one changes nobody" (seed:
 test "rows with no id agree with the model, even after some of them were merged" (seed: u32)
     with scenarios {
   var rng = random.new(seed)
-  scenarios.run(main, autostart: false, () => {
+  with_files([], () => {
     for _ in 0..4 {
       var case = merge_model.any_case(edit rng)
       case.add_births(edit rng)
