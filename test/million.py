@@ -4,17 +4,10 @@ import csv
 import os
 import random
 import re
-import subprocess
+
+from program import HEADING, kin
 
 SIZE = 1_000_000
-HEADER = "id,name,father,mother\n"
-
-
-def kin(*arguments, table="", exit_code=0):
-    command = [os.environ["PROGRAM"], *map(str, arguments)]
-    run = subprocess.run(command, input=table, capture_output=True, encoding="utf-8", timeout=120)
-    assert run.returncode == exit_code, (arguments, run.returncode, run.stderr[:500])
-    return run.stderr if exit_code else run.stdout
 
 
 def ids_in(text):
@@ -84,11 +77,11 @@ def check_made_up_family():
 
 def check_long_chain(row):
     rows = "".join(row(person) for person in range(2, SIZE + 1))
-    kin("pack", "-", "-o", "chain.kin", table=f"{HEADER}1,,,\n{rows}")
+    kin("pack", "-", "-o", "chain.kin", table=f"{HEADING}1,,,\n{rows}")
     answer = kin("relate", "chain.kin", 1, SIZE)
     assert "as 999997th great-grandfather." in answer and answer.count("->") == SIZE - 1
 
-    looped = f"{HEADER}1,,,{SIZE}\n{rows}"
+    looped = f"{HEADING}1,,,{SIZE}\n{rows}"
     assert "own ancestor" in kin("pack", "-", "-o", "loop.kin", table=looped, exit_code=1)
     assert not os.path.exists("loop.kin")
 
@@ -96,7 +89,7 @@ def check_long_chain(row):
 def check_long_descent():
     """The eldest is also the youngest's half brother, by their mother, 0."""
     rows = "".join(f"{n},,{n - 1},\n" for n in range(2, SIZE))
-    table = f"{HEADER}0,,,\n1,,,0\n{rows}{SIZE},,{SIZE - 1},0\n"
+    table = f"{HEADING}0,,,\n1,,,0\n{rows}{SIZE},,{SIZE - 1},0\n"
     kin("pack", "-", "-o", "descent.kin", table=table)
     _, _, descent = kin("relate", "descent.kin", 1, SIZE).partition("Also, though less near, as ")
     assert descent.startswith("999997th great-grandfather:") and descent.count("->") == SIZE - 1

@@ -1,22 +1,17 @@
 #!/usr/bin/env python3
 """Has the built program merge families of a million."""
 import csv
-import os
 import re
-import subprocess
+from functools import partial
 from pathlib import Path
+
+import program
+from program import HEADING
 
 SIZE = 1_000_000
 MAX_SECONDS = 30  # A merge takes about 3, but the machine may be slow or busy.
 
-
-def kin(*arguments, table=""):
-    command = [os.environ["PROGRAM"], *map(str, arguments)]
-    run = subprocess.run(
-        command, input=table, capture_output=True, encoding="utf-8", timeout=MAX_SECONDS
-    )
-    assert run.returncode == 0, (arguments, run.returncode, run.stderr[:500])
-    return run.stdout
+kin = partial(program.kin, max_seconds=MAX_SECONDS)
 
 
 def check_joining_at_the_founder(ours):
@@ -36,7 +31,7 @@ def check_joining_at_the_founder(ours):
 def check_disagreeing_over_everyone(ours):
     people = range(1, SIZE + 1)
     Path("ids.csv").write_text("theirs,ours\n" + "".join(f"{n},{n}\n" for n in people))
-    theirs = "id,name,father,mother\n0,Adam,,\n" + "".join(f"{n},Son {n},0,\n" for n in people)
+    theirs = f"{HEADING}0,Adam,,\n" + "".join(f"{n},Son {n},0,\n" for n in people)
     options = ["--ids", "ids.csv", "--prefer", "theirs"]
     report = kin("merge", "ours.kin", "-", "-o", "disputed.kin", *options, table=theirs)
     fatherless = sum(row[2] == "" for row in csv.reader(ours.splitlines()))
@@ -46,7 +41,7 @@ def check_disagreeing_over_everyone(ours):
 
 
 def check_numbering_a_million(ours):
-    theirs = "id,name,father,mother\n" + "".join(f",Son {n},1,\n" for n in range(1, SIZE + 1))
+    theirs = HEADING + "".join(f",Son {n},1,\n" for n in range(1, SIZE + 1))
     report = kin("merge", "ours.kin", "-", "-o", "born.kin", table=theirs).splitlines()
     assert report[:-1] == [f"New id: Son {n} [{SIZE + n}]" for n in range(1, SIZE + 1)]
     assert report[-1] == f"Added: {SIZE}. In both: 0. Blanks filled: 0."
@@ -58,7 +53,7 @@ def check_numbering_a_million(ours):
 
 
 def check_a_number_of_a_million_digits():
-    theirs = f"id,name,father,mother\n,Omar,,\n0{'9' * SIZE},Elias,,\n"
+    theirs = f"{HEADING},Omar,,\n0{'9' * SIZE},Elias,,\n"
     report = kin("merge", "ours.kin", "-", "-o", "long.kin", table=theirs)
     assert report == f"New id: Omar [1{'0' * SIZE}]\nAdded: 2. In both: 0. Blanks filled: 0.\n"
 
