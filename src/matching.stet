@@ -1,6 +1,5 @@
 // Who is who in a merge. Once their people have been given new ids, one id is one person.
 import printf
-import unicode
 import ./branch { Branch }
 import ./labels { Label }
 import ./numbering
@@ -34,15 +33,12 @@ Problem is Shown {
 
 fn quoted(id: Str) -> Text { "\"{printf.replace_control_chars(id)}\"" }
 
-const columns: List<Text> = ["theirs", "ours"]
+const columns: [Text; 2] = ["theirs", "ours"]
 
 // Reads the --ids table.
 pub fn parse_listed(text: Str) -> Map<Text, Text> {
-  sheet = Sheet.of(text, columns)
-  places = records.places_of(columns, sheet)
   var listed = Map<Text, Text>()
-  sheet.each_row((line, cells) => {
-    (theirs, ours) = (unicode.trim(cells[places[0]]), unicode.trim(cells[places[1]]))
+  Sheet.of(text, columns).each_row((line, [theirs, ours]) => {
     if theirs.is_empty() or ours.is_empty() { fail Problem.empty_cell(line) }
     if listed.has(theirs) { fail Problem.listed_twice(line, theirs) }
     listed[theirs] = ours

@@ -52,7 +52,7 @@ test "nothing can name a row by the number that it's about to get" {
 test "the ids are read as any table is" {
   expect parse_listed("\u{feff}Ours; Note ;THEIRS\r\n 5 ;x; \"3\"\r\n;;\r\n")
     == Map.of_pairs([("3", "5")])
-  expect parse_listed("theirs,mine\n") fails records.Problem.missing_column("ours")
+  expect parse_listed("theirs,mine\n") fails sheet.MissingColumn { name: "ours" }
 }
 
 fn refusal(prefix: Str, ids: Str) -> Text {

@@ -1,12 +1,11 @@
 // Reads the table that a family keeps by hand: CSV with the columns id, name, father and mother.
 import printf
-import unicode
 import ./labels { Label }
 import ./pedigree { Parents, Pedigree, Person, Side }
-import ./sheet { Sheet }
+import ./sheet { LeftOut, Sheet }
 import ./spelling
 
-pub const columns: List<Text> = ["id", "name", "father", "mother"]
+pub const columns: [Text; 4] = ["id", "name", "father", "mother"]
 
 // `labels` is indexed by the pedigree's people.
 pub type Records { pub readonly labels: List<Label>, pub readonly pedigree: Pedigree }
@@ -21,7 +20,6 @@ spec fn stands_in(parent: Person?, labels: [Label]) -> Bool {
 }
 
 pub type Problem =
-  | missing_column(Text)
   | missing_id(line: Size)
   | missing_id_and_name(line: Size)
   | repeated_id(line: Size, first: Label)
@@ -33,7 +31,6 @@ pub type Problem =
 Problem is Shown {
   fn text(self) -> Text {
     match self {
-      :missing_column(name) => "the first row has no column called {name}"
       :missing_id(line) => "line {line}: the id is empty"
       :missing_id_and_name(line) => "line {line}: a row with no id needs a name"
       :repeated_id(line, first) => "line {line}: {first} already has this id"
@@ -164,52 +161,16 @@ fn find_parent(people: Map<Text, Person>, id: Str, side: Side, line: Size) -> Pe
   parent
 }
 
-// A column that `parse` doesn't keep. Columns are numbered from 1.
-pub type LeftOut = named(heading: Text) | unnamed(number: Size)
-
-LeftOut is Shown {
-  fn text(self) -> Text {
-    match self {
-      :named(heading) => "The column \"{printf.replace_control_chars(heading)}\" is left out."
-      :unnamed(number) => "Column {number} has no heading, and is left out."
-    }
-  }
-}
-
-// Spreadsheets write columns that have neither a heading nor contents, and those don't count.
-pub fn other_columns(text: Str) -> List<LeftOut> {
-  sheet = Sheet.of(text, columns)
-  var is_used = sheet.headings.map(heading => not heading.is_empty())
-  if is_used.has(false) {
-    sheet.each_row((_, cells) => {
-      for place, cell in cells {
-        if not cell.is_blank() { is_used[place] = true }
-      }
-    })
-  }
-
-  var others = List<LeftOut>()
-  for place, heading in sheet.headings {
-    if not is_used[place] or columns.has(heading) { continue }
-    others.push(if heading.is_empty() { :unnamed(place + 1) } else { :named(heading) })
-  }
-
-  others
-}
+pub fn other_columns(text: Str) -> List<LeftOut> { Sheet.of(text, columns).left_out() }
 
 type Row { line: Size, id: Str, name: Str, father: Str, mother: Str }
 
-pub fn places_of(names: [Text], sheet: Sheet) -> List<Size> fails Problem {
-  names.map(name => sheet.headings.find(name) else fail Problem.missing_column(name))
-}
-
-fn each_row(sheet: Sheet, visit: fn(Row) fails Problem) {
-  places = places_of(columns, sheet)
-  sheet.each_row((line, cells) => visit(Row {
+fn each_row(sheet: Sheet<4>, visit: fn(Row) fails Problem) {
+  sheet.each_row((line, [id, name, father, mother]) => visit(Row {
     line,
-    id: unicode.trim(cells[places[0]]),
-    name: unicode.trim(cells[places[1]]),
-    father: unicode.trim(cells[places[2]]),
-    mother: unicode.trim(cells[places[3]]),
+    id,
+    name,
+    father,
+    mother,
   }))
 }

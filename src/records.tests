@@ -123,8 +123,8 @@ test "a table is refused just if a placeholder is someone's father or mother" (s
 }
 
 test "a missing column or cell isn't taken for an unknown parent" {
-  expect Records.parse("id,name,father\n") fails Problem.missing_column("mother")
-  expect Records.parse("") fails Problem.missing_column("id")
+  expect Records.parse("id,name,father\n") fails sheet.MissingColumn { name: "mother" }
+  expect Records.parse("") fails sheet.MissingColumn { name: "id" }
   expect refusal("a,Maya,") == "a row has a different number of cells than the header, on line 2"
   expect refusal("a,Maya,,,") == refusal("a,Maya,")
 }

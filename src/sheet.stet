@@ -1,16 +1,29 @@
 // Reads CSV as people and spreadsheets write it.
+import arrays
 import csv
+import printf
 import unicode
 
-// A table in strict CSV, whose first row has been read. Its headings are in lower case.
-pub type Sheet { text: Text, separator: csv.Separator, pub readonly headings: List<Text> }
+// A table in strict CSV, whose first row has been read, and of which `n` columns are wanted.
+pub type Sheet<n> {
+  text: Text,
+  separator: csv.Separator,
+  headings: List<Text>,  // in lower case
+  wanted: [Size; n],     // places among the headings
+}
+
+pub data MissingColumn { name: Text }
+
+MissingColumn is Shown {
+  fn text(self) -> Text { "the first row has no column called {@name}" }
+}
 
 const separators: List<csv.Separator> = [',', ';', '\t', '|']
 const bytes_sampled = 1 << 16  // This saves repairing a large table once for each separator.
 
 // The separator is the one that finds these columns. The other rows may hold any text, so they
 // have no say.
-pub fn Sheet.of(text: Str, columns: [Text]) -> Sheet {
+pub fn Sheet.of(text: Str, columns: [Text; n]) -> Sheet<n> {
   separator = separators.max_by(candidate => columns_found(text, candidate, columns))
     else panic("there are separators")
 
@@ -21,7 +34,9 @@ pub fn Sheet.of(text: Str, columns: [Text]) -> Sheet {
     fail csv.ParseError { line: reader.line, kind: :duplicate_column }
   }
 
-  Sheet { text: strict, separator, headings }
+  wanted: [Size; n] =
+    arrays.map(columns, name => headings.find(name) else fail MissingColumn { name })
+  Sheet { text: strict, separator, headings, wanted }
 }
 
 fn columns_found(text: Str, separator: csv.Separator, columns: [Text]) -> Int {
@@ -51,8 +66,15 @@ fn next_row(edit reader: csv.Reader) -> Bool {
   false
 }
 
-// Passes on each later row's line number and cells, of which there's one for each heading.
-pub fn Sheet.each_row<E>(self, visit: fn(Size, [Text]) fails E) {
+// Passes on each later row's line number and its wanted cells, without the spaces around them.
+pub fn Sheet.each_row<n, E>(self, visit: fn(Size, [Str; n]) fails E) {
+  @each_whole_row(
+    (line, cells) => visit(line, arrays.map(@wanted, place => unicode.trim(cells[place])))
+  )
+}
+
+// Here there's a cell for each heading, as it was written.
+fn Sheet.each_whole_row<n, E>(self, visit: fn(Size, [Text]) fails E) {
   var reader = csv.reader(@text, @separator)
   _ = read_headings(edit reader)
   while next_row(edit reader) {
@@ -62,4 +84,36 @@ pub fn Sheet.each_row<E>(self, visit: fn(Size, [Text]) fails E) {
 
     visit(reader.line, reader.row)
   }
+}
+
+// A column that isn't wanted. Columns are numbered from 1.
+pub type LeftOut = named(heading: Text) | unnamed(number: Size)
+
+LeftOut is Shown {
+  fn text(self) -> Text {
+    match self {
+      :named(heading) => "The column \"{printf.replace_control_chars(heading)}\" is left out."
+      :unnamed(number) => "Column {number} has no heading, and is left out."
+    }
+  }
+}
+
+// Spreadsheets write columns that have neither a heading nor contents, and those don't count.
+pub fn Sheet.left_out(self) -> List<LeftOut> {
+  var is_used = @headings.map(heading => not heading.is_empty())
+  if is_used.has(false) {
+    @each_whole_row((_, cells) => {
+      for place, cell in cells {
+        if not cell.is_blank() { is_used[place] = true }
+      }
+    })
+  }
+
+  var others = List<LeftOut>()
+  for place, heading in @headings {
+    if not is_used[place] or @wanted.has(place) { continue }
+    others.push(if heading.is_empty() { :unnamed(place + 1) } else { :named(heading) })
+  }
+
+  others
 }
