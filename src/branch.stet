@@ -3,28 +3,25 @@ import printf
 import ./damage { Damage }
 import ./family { Family }
 import ./labels { Label }
-import ./pedigree { Person }
-import ./records { Records }
+import ./pedigree { Parents, Person }
+import ./records { Records, Roster, is_index }
+import ./sheet { Sheet }
+import ./spelling
 
 // Those who have a row come first in the records. Anyone after them is a parent whom a table names
 // only by their id in the other branch.
 pub type Branch {
   pub readonly records: Records,
   pub readonly row_count: Size,
-  pub readonly people: Map<Text, Person>,  // the rows that have an id
+  pub readonly people: Map<Text, Person>,  // everyone who has an id
 }
-  claim @people.size <= @row_count <= @records.labels.size
-  claim if @people.size == @row_count { is_index(@people, @records.labels) }
-
-// Whether the map has the ids of the first people, in their order.
-pub spec fn is_index(people: Map<Text, Person>, labels: [Label]) -> Bool {
-  people.size <= labels.size and every place, entry in people.entry_list() {
-    entry.key == labels[place].id and entry.value == place
-  }
-}
+  claim @row_count <= @records.labels.size and @people.size <= @records.labels.size
+  claim if @people.size == @records.labels.size { is_index(@people, @records.labels) }
 
 pub fn Branch.unpack(bytes: [u8]) -> Branch {
-  claim if succeeds { result.people.size == result.records.labels.size }
+  claim if succeeds {
+    result.people.size == result.row_count and result.row_count == result.records.labels.size
+  }
 
   everyone = Family.decode(bytes).records()
   people = by_id(everyone.labels)
@@ -32,25 +29,49 @@ pub fn Branch.unpack(bytes: [u8]) -> Branch {
   Branch { row_count: people.size, people, records: everyone }
 }
 
-pub type NoSuchParent { line: Size, id: Text }
+pub type Problem = missing_id_and_name(line: Size) | no_such_parent(line: Size, id: Text)
 
-NoSuchParent is Shown {
+Problem is Shown {
   fn text(self) -> Text {
-    "line {@line}: neither this table nor OURS has the id \"{printf.replace_control_chars(@id)}\""
+    match self {
+      :missing_id_and_name(line) => "line {line}: a row with no id needs a name"
+      :no_such_parent(line, id) =>
+        "line {line}: neither this table nor OURS has the id \"{printf.replace_control_chars(id)}\""
+    }
   }
 }
 
 // A parent with no row is the person of ours who has exactly that id. A row's id may be empty.
 pub fn Branch.parse(text: Str, ours: Branch) -> Branch {
-  (everyone, row_count) = records.parse_with_outsiders(
-    text,
-    needs_ids: false,
-    outsider: id => ours.label(id),
-  ) catch records.Problem.no_such_parent(line, _, id) {
-    fail NoSuchParent { line, id }
-  }
+  sheet = Sheet.of(text, records.columns)
+  var roster = Roster.new()
+  records.each_row(sheet, row => {
+    if row.id.is_empty() and spelling.is_blank(row.name) {
+      fail Problem.missing_id_and_name(row.line)
+    }
 
-  Branch { people: by_id(everyone.labels[..row_count]), row_count, records: everyone }
+    roster.add(Label { id: row.id, name: row.name }, row.line)
+  })
+
+  var parents = List<Parents>()
+  records.each_row(sheet, row => {
+    for id in [row.father, row.mother] {
+      if roster.can_find_parent(id) { continue }
+      label = ours.label(id) else fail Problem.no_such_parent(row.line, id)
+      roster.add(label, row.line)
+    }
+
+    parents.push(roster.parents_of(row))
+  })
+
+  row_count = parents.size
+  (labels, people) = roster.into_parts()
+  parents.grow_to(labels.size, Parents {})
+  Branch { records: Records.of(labels, parents), row_count, people }
+}
+
+pub fn Branch.has_row(self, id: Str) -> Bool {
+  @people.get(id) is some(person) and person < @row_count
 }
 
 fn Branch.label(self, id: Str) -> Label? { @records.labels[try @people.get(id)] }

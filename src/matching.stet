@@ -105,7 +105,7 @@ pub fn Matching.of(take ours: Branch, take theirs: Branch, take renaming: Renami
 
   if renaming.prefix.chars.first() is some(char) and char.is_space() { fail Problem.spaced_prefix }
   for id, _ in renaming.listed {
-    if not theirs.people.has(id) { fail Problem.not_theirs(id) }
+    if not theirs.has_row(id) { fail Problem.not_theirs(id) }
   }
 
   spec our_labels = ours.records.labels

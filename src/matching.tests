@@ -46,7 +46,7 @@ test ids_given {
 
 test "nothing can name a row by the number that it's about to get" {
   expect matched(ours, ",Maya,,\n", ids: "3,9\n") fails Problem.not_theirs("3")
-  expect matched(ours, ",Maya,,\n,Rima,,3\n") fails branch.NoSuchParent { line: 3, id: "3" }
+  expect matched(ours, ",Maya,,\n,Rima,,3\n") fails branch.Problem.no_such_parent(3, "3")
 }
 
 test "the ids are read as any table is" {

@@ -3,7 +3,6 @@ import printf
 import ./labels { Label }
 import ./pedigree { Parents, Pedigree, Person, Side }
 import ./sheet { LeftOut, Sheet }
-import ./spelling
 
 pub const columns: [Text; 4] = ["id", "name", "father", "mother"]
 
@@ -21,7 +20,6 @@ spec fn stands_in(parent: Person?, labels: [Label]) -> Bool {
 
 pub type Problem =
   | missing_id(line: Size)
-  | missing_id_and_name(line: Size)
   | repeated_id(line: Size, first: Label)
   | no_such_parent(line: Size, side: Side, id: Text)
   | placeholder_parent(Label)
@@ -32,7 +30,6 @@ Problem is Shown {
   fn text(self) -> Text {
     match self {
       :missing_id(line) => "line {line}: the id is empty"
-      :missing_id_and_name(line) => "line {line}: a row with no id needs a name"
       :repeated_id(line, first) => "line {line}: {first} already has this id"
       :no_such_parent(line, side, id) => {
         shown = printf.replace_control_chars(id)
@@ -84,50 +81,6 @@ pub fn Records.of(take labels: List<Label>, take parents: List<Parents>) -> Reco
   Records { pedigree: checked(parents, person => labels[person]), labels }
 }
 
-pub fn Records.parse(text: Str) -> Records {
-  parse_with_outsiders(text, needs_ids: true, outsider: _ => none).0
-}
-
-// Accepts a parent who has no row, if `outsider` knows their id. Such people come last, with no
-// parents of their own. Also returns the number of rows.
-pub fn parse_with_outsiders(
-  text: Str,
-  needs_ids: Bool,
-  outsider: fn(Str) -> Label?,
-) -> (Records, Size) {
-  // A parent's row may come after their child's, so this reads the text twice.
-  sheet = Sheet.of(text, columns)
-  var labels = List<Label>(), people = Map<Text, Person>()
-  each_row(sheet, row => {
-    if row.id.is_empty() {
-      if needs_ids { fail Problem.missing_id(row.line) }
-      if spelling.is_blank(row.name) { fail Problem.missing_id_and_name(row.line) }
-    } else {
-      person = people.get_or_insert(row.id, u32(labels.size))
-      if person < labels.size { fail Problem.repeated_id(row.line, labels[person]) }
-    }
-
-    labels.push(Label { id: row.id, name: row.name })
-  })
-
-  var parents = List<Parents>()
-  each_row(sheet, row => {
-    for id in [row.father, row.mother] {
-      if outsider(id) is some(label) and not people.has(id) {
-        people[id] = u32(labels.size)
-        labels.push(label)
-      }
-    }
-
-    father = find_parent(people, row.father, :father, row.line)
-    parents.push(Parents { father, mother: find_parent(people, row.mother, :mother, row.line) })
-  })
-
-  rows = parents.size
-  parents.grow_to(labels.size, Parents {})
-  (Records.of(labels, parents), rows)
-}
-
 fn placeholder_parent(parents: [Parents], labels: [Label]) -> Person? {
   claim if result is some(person) {
     stands_in(person, labels) and any links in parents { links.has(person) }
@@ -148,29 +101,72 @@ fn placeholder_parent(parents: [Parents], labels: [Label]) -> Person? {
   none
 }
 
-fn find_parent(people: Map<Text, Person>, id: Str, side: Side, line: Size) -> Person? {
-  // Only an empty cell is an unknown parent, and it's never a known one.
-  claim if succeeds {
-    result == if id.is_empty() { none } else { people.get(id) }
-  }
+pub fn Records.parse(text: Str) -> Records {
+  sheet = Sheet.of(text, columns)
+  var roster = Roster.new()
+  each_row(sheet, row => {
+    if row.id.is_empty() { fail Problem.missing_id(row.line) }
+    roster.add(Label { id: row.id, name: row.name }, row.line)
+  })
 
-  claim fails == not (id.is_empty() or people.has(id))
-
-  if id.is_empty() { return none }
-  parent = people.get(id) else fail Problem.no_such_parent(line, side, id)
-  parent
+  var parents = List<Parents>()
+  each_row(sheet, row => parents.push(roster.parents_of(row)))
+  Records.of(roster.labels, parents)
 }
 
 pub fn other_columns(text: Str) -> List<LeftOut> { Sheet.of(text, columns).left_out() }
 
-type Row { line: Size, id: Str, name: Str, father: Str, mother: Str }
+pub data Row { line: Size, id: Str, name: Str, father: Str, mother: Str }
 
-fn each_row(sheet: Sheet<4>, visit: fn(Row) fails Problem) {
-  sheet.each_row((line, [id, name, father, mother]) => visit(Row {
-    line,
-    id,
-    name,
-    father,
-    mother,
-  }))
+pub fn each_row<E>(sheet: Sheet<4>, visit: fn(Row) fails E) {
+  sheet.each_row((line, [id, name, father, mother]) => {
+    visit(Row { line, id, name, father, mother })
+  })
+}
+
+// The people of a table, and who has each id. A parent's row may come after their child's, so a
+// table is read twice: once to add everyone, and once to look up their parents.
+pub type Roster { pub readonly labels: List<Label>, pub readonly people: Map<Text, Person> }
+  claim @people.size <= @labels.size
+  claim if @people.size == @labels.size { is_index(@people, @labels) }
+
+// Whether the map has the ids of the first people, in their order.
+pub spec fn is_index(people: Map<Text, Person>, labels: [Label]) -> Bool {
+  people.size <= labels.size and every place, entry in people.entry_list() {
+    entry.key == labels[place].id and entry.value == place
+  }
+}
+
+pub fn Roster.new() -> Roster { Roster { labels: [], people: Map() } }
+
+pub fn Roster.add(edit self, take label: Label, line: Size) {
+  if not label.id.is_empty() {
+    person = @people.get_or_insert(label.id, u32(@labels.size))
+    if person < @labels.size { fail Problem.repeated_id(line, @labels[person]) }
+  }
+
+  @labels.push(label)
+}
+
+pub fn Roster.into_parts(take self) -> (List<Label>, Map<Text, Person>) { (@labels, @people) }
+
+pub fn Roster.parents_of(self, row: Row) -> Parents {
+  father = @find_parent(row.father, :father, row.line)
+  Parents { father, mother: @find_parent(row.mother, :mother, row.line) }
+}
+
+// Whether `parents_of` accepts this in a parent's cell.
+pub fn Roster.can_find_parent(self, id: Str) -> Bool { id.is_empty() or @people.has(id) }
+
+fn Roster.find_parent(self, id: Str, side: Side, line: Size) -> Person? {
+  // Only an empty cell is an unknown parent, and it's never a known one.
+  claim if succeeds {
+    result == if id.is_empty() { none } else { @people.get(id) }
+  }
+
+  claim fails == not (id.is_empty() or @people.has(id))
+
+  if id.is_empty() { return none }
+  parent = @people.get(id) else fail Problem.no_such_parent(line, side, id)
+  parent
 }
