@@ -46,11 +46,12 @@ pub fn Branch.parse(text: Str, ours: Branch) -> Branch {
   sheet = Sheet.of(text, records.columns)
   var roster = Roster.new()
   records.each_row(sheet, row => {
-    if row.id.is_empty() and spelling.is_blank(row.name) {
+    label = row.label()
+    if label.lacks_id() and spelling.is_blank(label.name) {
       fail Problem.missing_id_and_name(row.line)
     }
 
-    roster.add(Label { id: row.id, name: row.name }, row.line)
+    roster.add(label, row.line)
   })
 
   var parents = List<Parents>()
@@ -74,6 +75,8 @@ pub fn Branch.has_row(self, id: Str) -> Bool {
   @people.get(id) is some(person) and person < @row_count
 }
 
+pub fn Branch.lacks_id(self, row: Int) -> Bool { @records.labels[row].lacks_id() }
+
 fn Branch.label(self, id: Str) -> Label? { @records.labels[try @people.get(id)] }
 
 fn by_id(labels: [Label]) -> Map<Text, Person> {
@@ -82,7 +85,7 @@ fn by_id(labels: [Label]) -> Map<Text, Person> {
 
   var people = Map<Text, Person>()
   for person, label in labels {
-    if not label.id.is_empty() { people[label.id] = u32(person) }
+    if not label.lacks_id() { people[label.id] = u32(person) }
   }
 
   people

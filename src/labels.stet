@@ -28,6 +28,13 @@ Label is Shown {
   }
 }
 
+// A row of THEIRS may leave its id empty, to be given a number in the merge.
+pub fn Label.lacks_id(self) -> Bool {
+  claim result == (@id == "")
+
+  @id.is_empty()
+}
+
 // Whether the row stands for anyone who isn't known, and not for one person.
 pub fn Label.is_placeholder(self) -> Bool {
   name = unicode.trim_where(@name, char => char.is_space() or spelling.is_direction_mark(char))

@@ -70,7 +70,7 @@ pub type Matching {
 
   // Someone who is given a number is none of ours, and nobody else that their side names.
   claim every row in 0..@theirs.row_count {
-    if @theirs.records.labels[row].id.is_empty() {
+    if @theirs.lacks_id(row) {
       @people[row] >= @ours.labels.size
         and every other, person in @people { other == row or person != @people[row] }
     }
@@ -146,44 +146,79 @@ fn new_ids(ours: [Label], theirs: Branch, renaming: Renaming) -> List<Text> {
   claim result.size == theirs.records.labels.size
   claim every row, id in result { is_new_id(id, row, theirs, renaming) }
   claim every row in 0..theirs.row_count {
-    if theirs.records.labels[row].id.is_empty() { is_unshared(row, result, ours) }
+    if theirs.lacks_id(row) { is_unshared(row, result, ours) }
   }
 
-  var ids = List.filled_by(theirs.records.labels.size, row => {
+  renamed = renamed_ids(theirs, renaming)
+  count = renamed.count(id => id is none)
+  numbers = if count == 0 { [] } else { free_numbers(count, ours, renamed.map(id => (try id)[..])) }
+  fill_gaps(renamed, numbers)
+}
+
+// Like `new_ids`, but a row with no id gets none.
+fn renamed_ids(theirs: Branch, renaming: Renaming) -> List<Text?> {
+  claim result.size == theirs.records.labels.size
+  claim every row, renamed in result {
+    (renamed is none) == (row < theirs.row_count and theirs.lacks_id(row))
+      and if renamed is some(id) { is_new_id(id, row, theirs, renaming) }
+  }
+
+  List.filled_by(theirs.records.labels.size, row => {
     id = theirs.records.labels[row].id
-    if row >= theirs.row_count or id.is_empty() { id } else { renaming.new_id(id) }
+    if row >= theirs.row_count { return id }
+    if theirs.lacks_id(row) { none } else { renaming.new_id(id) }
   })
+}
 
-  count = theirs.records.labels.count(label => label.id.is_empty())
-  if count == 0 { return ids }
-
-  numbers = numbering.after(ours.map(label => label.id[..]) + ids.map(id => id[..]), count)
-  var given = 0
-  for row in 0..theirs.row_count {
-    invariant ids.size == theirs.records.labels.size and given >= 0
-    invariant every later in given..numbers.size {
-      every id in ids { id != numbers[later] }
-    }
-
-    invariant every other, id in ids {
-      if other < row
-          or not theirs.records.labels[other].id.is_empty()
-          or other >= theirs.row_count {
-        is_new_id(id, other, theirs, renaming)
+// Returns the numbers that follow all the ids that are taken on either side.
+fn free_numbers(count: Size, ours: [Label], renamed: [Str?]) -> List<Text> {
+  claim result.size == count and result.all_distinct(number => number)
+  claim every number in result {
+    numbering.is_plain(number)
+      and numbering.value(number) > 0
+      and (every label in ours { numbering.value(label.id) < numbering.value(number) })
+      and every entry in renamed {
+        if entry is some(id) { numbering.value(id) < numbering.value(number) }
       }
-    }
+  }
 
-    invariant every done in 0..row {
-      if theirs.records.labels[done].id.is_empty() { is_unshared(done, ids, ours) }
-    }
+  numbering.after(ours.map(label => label.id[..]) + renamed.filter_map(id => id), count)
+}
 
-    if theirs.records.labels[row].id.is_empty() {
-      ids[row] = numbers[given]
-      given += 1
+// Puts the numbers, in order, where there's no id.
+fn fill_gaps(take renamed: List<Text?>, numbers: [Text]) -> List<Text> {
+  proved require numbers.all_distinct(number => number)
+  claim result.size == (old renamed).size and are_filled(result, old renamed, numbers)
+
+  var ids = List<Text>(), given = 0
+  ids.reserve(renamed.size)
+  for row, entry in take renamed {
+    // Only the numbers before `given` have been used, so the next one is no other row's.
+    invariant ids.size == row
+      and 0 <= given <= numbers.size
+      and are_filled(ids, old renamed, numbers[..given])
+
+    match take entry {
+      some(id) => ids.push(id)
+      none => {
+        ids.push(numbers[given])
+        given += 1
+      }
     }
   }
 
   ids
+}
+
+// Whether each of these rows has its renamed id, or else one of the numbers to itself.
+spec fn are_filled(ids: [Text], renamed: [Text?], numbers: [Text]) -> Bool {
+  every row, id in ids {
+    if renamed[row] is some(own) {
+      id == own
+    } else {
+      numbers.has(id) and every other in 0..row { renamed[other] is not none or ids[other] != id }
+    }
+  }
 }
 
 spec fn is_unshared(row: Int, ids: [Text], ours: [Label]) -> Bool {
@@ -198,7 +233,7 @@ pub fn Matching.in_their_order(self) -> [Person] { @people[..@theirs.row_count] 
 
 // The people whose row has no id, in the order of those rows.
 pub fn Matching.numbered(self) -> List<Person> {
-  @in_their_order().filter(person => @their_id(person) == "")
+  @in_their_order().filter(person => @rows[person] is some(row) and @theirs.lacks_id(row))
 }
 
 // The number that a row with no id would get doesn't count, since it makes way for any that --ids
@@ -208,23 +243,21 @@ pub fn Matching.next_free_id(self) -> Text {
   claim numbering.is_plain(result) and numbering.value(result) > 0
   claim every label in @ours.labels { numbering.value(label.id) < numbering.value(result) }
   claim every row, person in @people {
-    @theirs.records.labels[row].id.is_empty()
-      or numbering.value(@ids[person]) < numbering.value(result)
+    @theirs.lacks_id(row) or numbering.value(@ids[person]) < numbering.value(result)
   }
 
-  taken: List<Str> = List.filled_by(@ids.size, person => {
-    if @their_id(u32(person)) == "" { "" } else { @ids[person][..] }
+  // Looking up what `renamed_ids` gave is quicker than calling it again.
+  renamed: List<Str?> = List.filled_by(@people.size, row => {
+    if @theirs.lacks_id(row) { none } else { @ids[@people[row]][..] }
   })
 
-  numbering.after(taken, 1)[0]
+  free_numbers(1, @ours.labels, renamed)[0]
 }
-
-fn Matching.their_id(self, person: Person) -> Str? { @theirs.records.labels[try @rows[person]].id }
 
 pub fn Matching.is_ours(self, person: Person) -> Bool { person < @ours.labels.size }
 
 pub fn Matching.is_listed(self, person: Person) -> Bool {
-  @their_id(person) is some(id) and @renaming.listed.has(id)
+  @rows[person] is some(row) and @renaming.listed.has(@theirs.records.labels[row].id)
 }
 
 // It's empty if that branch doesn't have the person.

@@ -105,8 +105,9 @@ pub fn Records.parse(text: Str) -> Records {
   sheet = Sheet.of(text, columns)
   var roster = Roster.new()
   each_row(sheet, row => {
-    if row.id.is_empty() { fail Problem.missing_id(row.line) }
-    roster.add(Label { id: row.id, name: row.name }, row.line)
+    label = row.label()
+    if label.lacks_id() { fail Problem.missing_id(row.line) }
+    roster.add(label, row.line)
   })
 
   var parents = List<Parents>()
@@ -117,6 +118,8 @@ pub fn Records.parse(text: Str) -> Records {
 pub fn other_columns(text: Str) -> List<LeftOut> { Sheet.of(text, columns).left_out() }
 
 pub data Row { line: Size, id: Str, name: Str, father: Str, mother: Str }
+
+pub fn Row.label(self) -> Label { Label { id: @id, name: @name } }
 
 pub fn each_row<E>(sheet: Sheet<4>, visit: fn(Row) fails E) {
   sheet.each_row((line, [id, name, father, mother]) => {
@@ -140,7 +143,7 @@ pub spec fn is_index(people: Map<Text, Person>, labels: [Label]) -> Bool {
 pub fn Roster.new() -> Roster { Roster { labels: [], people: Map() } }
 
 pub fn Roster.add(edit self, take label: Label, line: Size) {
-  if not label.id.is_empty() {
+  if not label.lacks_id() {
     person = @people.get_or_insert(label.id, u32(@labels.size))
     if person < @labels.size { fail Problem.repeated_id(line, @labels[person]) }
   }
