@@ -1,11 +1,11 @@
 // What one side of a merge has recorded. Each side has to pass `pack`'s checks by itself.
-import printf
 import ./damage { Damage }
 import ./family { Family }
 import ./labels { Label }
 import ./pedigree { Parents, Person }
 import ./records { Records, Roster, is_index }
 import ./sheet { Sheet }
+import ./showing
 import ./spelling
 
 // Those who have a row come first in the records. Anyone after them is a parent whom a table names
@@ -36,7 +36,7 @@ Problem is Shown {
     match self {
       :missing_id_and_name(line) => "line {line}: a row with no id needs a name"
       :no_such_parent(line, id) =>
-        "line {line}: neither this table nor OURS has the id \"{printf.replace_control_chars(id)}\""
+        "line {line}: neither this table nor OURS has the id {showing.quoted(id)}"
     }
   }
 }

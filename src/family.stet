@@ -10,13 +10,13 @@ import crc
 import csv
 import cursor
 import parallel
-import printf
 import ./damage { Damage }
 import ./labels { Label, Labels }
 import ./links { Links }
 import ./pedigree { Person, is_renumbering }
 import ./permutation
 import ./records { Records }
+import ./showing
 import ./spelling
 
 const magic = "KIN"
@@ -159,10 +159,10 @@ pub type Unidentified { query: Text, matches: Size, shown: List<Text> }
 
 Unidentified is Shown {
   fn text(self) -> Text {
-    query = printf.replace_control_chars(@query)
-    if @matches == 0 { return "nobody has the id or the name \"{query}\"" }
+    query = showing.quoted(@query)
+    if @matches == 0 { return "nobody has the id or the name {query}" }
 
-    var text = "{@matches} people are called \"{query}\", so give one of their ids:"
+    var text = "{@matches} people are called {query}, so give one of their ids:"
     for person in @shown { text.add("\n  {person}") }
     if @matches > @shown.size { text.add("\nThe find command lists them all.") }
     text

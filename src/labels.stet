@@ -9,22 +9,19 @@
 import cursor { Cursor }
 import leb128
 import parallel
-import printf
 import unicode
 import ./damage { Damage }
 import ./pedigree { Person }
 import ./series
+import ./showing
 import ./spelling
 
 pub data Label { id: Text, name: Text }
 
-// The file comes from someone else, so a name mustn't be able to add a line or drive the terminal.
 Label is Shown {
   fn text(self) -> Text {
-    var text = spelling.without_direction_marks(@name)
-    if not text.is_empty() { text.push(' ') }
-    text.add("[{@id}]")
-    printf.replace_control_chars(text)
+    (name, id) = (showing.name(@name), showing.cell(@id))
+    if name.is_empty() { "[{id}]" } else { "{name} [{id}]" }
   }
 }
 

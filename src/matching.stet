@@ -1,11 +1,11 @@
 // Who is who in a merge. Once their people have been given new ids, one id is one person.
-import printf
 import ./branch { Branch }
 import ./labels { Label }
 import ./numbering
 import ./pedigree { Person, Side }
 import ./records { Records }
 import ./sheet { Sheet }
+import ./showing { quoted }
 
 pub type Source = ours | theirs
 
@@ -30,8 +30,6 @@ Problem is Shown {
     }
   }
 }
-
-fn quoted(id: Str) -> Text { "\"{printf.replace_control_chars(id)}\"" }
 
 const columns: [Text; 2] = ["theirs", "ours"]
 

@@ -1,8 +1,8 @@
 // Reads the table that a family keeps by hand: CSV with the columns id, name, father and mother.
-import printf
 import ./labels { Label }
 import ./pedigree { Parents, Pedigree, Person, Side }
 import ./sheet { LeftOut, Sheet }
+import ./showing
 
 pub const columns: [Text; 4] = ["id", "name", "father", "mother"]
 
@@ -32,8 +32,8 @@ Problem is Shown {
       :missing_id(line) => "line {line}: the id is empty"
       :repeated_id(line, first) => "line {line}: {first} already has this id"
       :no_such_parent(line, side, id) => {
-        shown = printf.replace_control_chars(id)
-        "line {line}: no row has the id \"{shown}\". Leave the cell empty for an unknown {side.name}"
+        shown = showing.quoted(id)
+        "line {line}: no row has the id {shown}. Leave the cell empty for an unknown {side.name}"
       }
       :placeholder_parent(label) =>
         "{label} is a placeholder, and can't be a parent. Leave the parent's cell empty or, "

@@ -1,11 +1,11 @@
 // Puts a merge into words.
 import parallel
-import printf
 import ./labels { Label }
 import ./matching { Matching, Source }
 import ./merge { Disagreement, Merged, Topic }
 import ./pedigree { Parents, Person }
 import ./records { Records }
+import ./showing
 import ./spelling
 
 pub fn of_merge(matching: Matching, merged: Merged) -> Text {
@@ -61,10 +61,7 @@ fn subject(person: Person, topic: Topic, matching: Matching) -> Text {
 // What one branch has recorded of the matter.
 fn account(source: Source, person: Person, topic: Topic, matching: Matching) -> Text {
   match topic {
-    :name => {
-      name = matching.name(source, person)
-      printf.replace_control_chars(spelling.without_direction_marks(name))
-    }
+    :name => showing.name(matching.name(source, person))
     :parent(side) => {
       parent = matching.parent(source, person, side)
         else panic("an unknown parent disagrees with nobody, and fills no blank")

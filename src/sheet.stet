@@ -1,8 +1,8 @@
 // Reads CSV as people and spreadsheets write it.
 import arrays
 import csv
-import printf
 import unicode
+import ./showing
 
 // A table in strict CSV, whose first row has been read, and of which `n` columns are wanted.
 pub type Sheet<n> {
@@ -92,7 +92,7 @@ pub type LeftOut = named(heading: Text) | unnamed(number: Size)
 LeftOut is Shown {
   fn text(self) -> Text {
     match self {
-      :named(heading) => "The column \"{printf.replace_control_chars(heading)}\" is left out."
+      :named(heading) => "The column {showing.quoted(heading)} is left out."
       :unnamed(number) => "Column {number} has no heading, and is left out."
     }
   }
