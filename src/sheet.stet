@@ -1,5 +1,4 @@
 // Reads CSV as people and spreadsheets write it.
-import arrays
 import csv
 import unicode
 import ./showing
@@ -34,8 +33,11 @@ pub fn Sheet.of(text: Str, columns: [Text; n]) -> Sheet<n> {
     fail csv.ParseError { line: reader.line, kind: :duplicate_column }
   }
 
-  wanted: [Size; n] =
-    arrays.map(columns, name => headings.find(name) else fail MissingColumn { name })
+  var wanted: [Size; n] = [0; n]
+  for column, name in columns {
+    wanted[column] = headings.find(name) else fail MissingColumn { name }
+  }
+
   Sheet { text: strict, separator, headings, wanted }
 }
 
@@ -68,9 +70,11 @@ fn next_row(edit reader: csv.Reader) -> Bool {
 
 // Passes on each later row's line number and its wanted cells, without the spaces around them.
 pub fn Sheet.each_row<n, E>(self, visit: fn(Size, [Str; n]) fails E) {
-  @each_whole_row(
-    (line, cells) => visit(line, arrays.map(@wanted, place => unicode.trim(cells[place])))
-  )
+  @each_whole_row((line, cells) => {
+    var picked: [Str; n] = [""; n]
+    for column, place in @wanted { picked[column] = unicode.trim(cells[place]) }
+    visit(line, picked)
+  })
 }
 
 // Here there's a cell for each heading, as it was written.
